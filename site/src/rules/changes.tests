@@ -1,0 +1,46 @@
+import ./helpers { stepped }
+
+// The mix falls from 80% to 20% at tick 100, and changes again at tick 200.
+fn judged(player: [(Int, Int)], forecaster: [(Int, Int)]) -> Change {
+  before = Spell { start: 0, end: 100, mix: 80 }
+  after = Spell { start: 100, end: 200, mix: 20 }
+  Change(before, after, stepped(player), stepped(forecaster))
+}
+
+fn verdict_if_moved_at(player: Int, forecaster: Int) -> Verdict {
+  judged([(0, 80), (player, 20)], [(0, 80), (forecaster, 20)]).verdict
+}
+
+test "a reaction is timed against the forecaster's" {
+  expect verdict_if_moved_at(119, 120) == :ahead
+  expect verdict_if_moved_at(120, 120) == :caught
+  expect verdict_if_moved_at(135, 120) == :caught
+  expect verdict_if_moved_at(136, 120) == :slow
+  expect verdict_if_moved_at(190, 120) == :slow
+  expect verdict_if_moved_at(191, 120) == :missed
+}
+
+test "a change isn't missed unless the forecaster had it before the next one began" {
+  expect verdict_if_moved_at(700, 190) == :missed
+  expect verdict_if_moved_at(700, 191) == :excused
+  expect verdict_if_moved_at(700, 200) == :excused
+  expect verdict_if_moved_at(150, 200) == :ahead
+}
+
+test "a forecaster that was already there has detected nothing" {
+  expect judged([(0, 80)], [(0, 20)]).verdict == :excused
+  expect judged([(0, 80), (180, 20)], [(0, 20)]).verdict == :caught
+}
+
+test "a player who was already there is neither praised nor blamed" {
+  expect judged([(0, 45)], [(0, 80), (120, 20)]).verdict == :in_place
+}
+
+test "a wobble isn't a reaction" {
+  change = judged([(0, 80), (110, 20), (119, 80), (150, 49)], [(0, 80), (110, 20), (119, 80)])
+  expect change.player == :followed(150) and change.forecaster == :stayed_behind
+}
+
+test "exactly halfway isn't over" {
+  expect judged([(0, 80), (110, 50)], [(0, 80), (120, 49)]).verdict == :missed
+}
