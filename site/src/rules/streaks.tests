@@ -1,0 +1,61 @@
+import ./helpers { stepped, storm_of }
+import ./storm { Rain, Seed }
+
+// The animals take turns, but for six cats in a row from tick 100.
+const six_cats = "cd".repeat(50) + "cccccc" + "ddc" + "dc".repeat(50)
+
+fn chase_by(moves: [(Int, Int)]) -> Chase? {
+  find_streaks(storm_of([(0, 50)], six_cats))[0].chase_in(stepped(moves))
+}
+
+test "six cats in a row are a streak in an even mix" {
+  storm = storm_of([(0, 50)], six_cats)
+  expect find_streaks(storm)
+    == [Streak { spell: storm.spells[0], start: 100, end: 106, species: :cat, alike: 6, size: 6 }]
+}
+
+test "they're no streak if the mix really was mostly cats" {
+  expect find_streaks(storm_of([(0, 50), (100, 90), (106, 50)], six_cats)).is_empty()
+}
+
+test "a dry day has no streaks" { expect find_streaks(storm_of([(0, 50)], "")).is_empty() }
+
+test "a swing toward the streak is a chase" {
+  expect chase_by([(0, 50), (104, 70), (110, 85), (115, 50)]) == Chase { tick: 110, needle: 85 }
+  expect chase_by([(0, 50), (125, 65)]) == Chase { tick: 125, needle: 65 }
+}
+
+test "a swing that's small, late or the other way isn't" {
+  expect chase_by([(0, 50), (110, 64)]) is none
+  expect chase_by([(0, 50), (126, 90)]) is none
+  expect chase_by([(0, 50), (110, 10)]) is none
+}
+
+test "nor is a needle that was wrong all along, or one that was catching up" {
+  expect chase_by([(0, 90)]) is none
+  expect chase_by([(0, 10), (110, 70)]) is none
+}
+
+test "nor is a swing after a real change" {
+  streak = find_streaks(storm_of([(0, 50), (110, 90)], six_cats))[0]
+  expect streak.chase_in(stepped([(0, 50), (109, 90)])) is not none
+  expect streak.chase_in(stepped([(0, 50), (110, 90)])) is none
+}
+
+test "dogs can be chased too" {
+  streak = find_streaks(storm_of([(0, 80)], "ccccd.d.dcccc"))[0]
+  expect (streak.species, streak.alike, streak.size, streak.true_share()) == (:dog, 3, 3, 20)
+  expect streak.chase_in(stepped([(0, 80), (9, 40)])) == Chase { tick: 9, needle: 40 }
+}
+
+test "a streak's figures are those of the animals that fell" (rain: Rain, seed: Seed) {
+  storm = Storm(rain, seed)
+  var free_from = 0
+  for streak in find_streaks(storm) {
+    run = storm.animals[streak.start..streak.end]
+    expect streak.size == run.count(animal => animal is not none)
+    expect streak.alike == run.count(animal => animal == some(streak.species))
+    expect streak.start >= free_from
+    free_from = streak.reach()
+  }
+}
