@@ -53,6 +53,9 @@ pub fn Round.is_over(self) -> Bool {
   @elapsed_ms == day_ms
 }
 
+// Where the forecaster's needle was at each tick.
+pub fn Round.forecast_trace(self) -> List<Percent> { @forecasts.map(forecast => forecast.mix) }
+
 // Plays one frame, which came `ms` after the last, with the player's needle where it is now.
 pub fn Round.advance(edit self, ms: Size, needle: Percent) {
   claim identical(@storm, old @storm)

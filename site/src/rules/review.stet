@@ -1,0 +1,87 @@
+// Looks back over a finished day.
+import ./changes { Change, Shift, arrives, detects }
+import ./round { Round }
+import ./storm { Storm }
+import ./streaks { Chase, Streak, find_streaks }
+import ./units { Percent, day_ticks }
+
+pub data Temptation { streak: Streak, chase: Chase? }
+
+// How far each needle was from the truth on average, in tenths of a point. `idle` is for a needle
+// that's left at 50% all day.
+pub data Errors { player: Int, forecaster: Int, idle: Int }
+
+pub table Rank | title: Str {
+  chief        | "Chief meteorologist"
+  barometer    | "Human barometer"
+  watcher      | "Window watcher"
+  weathercock  | "Rusty weathercock"
+  seaweed      | "Damp seaweed"
+}
+
+pub type Review {
+  pub readonly round: Round,
+  pub readonly changes: List<Change>,
+  pub readonly temptations: List<Temptation>,
+  pub readonly errors: Errors,
+}
+  // Every change in the mix is judged, once.
+  claim @changes.size == @round.storm.spells.size - 1
+  claim every i in 0..@changes.size { @changes[i].shift == shift_after(@round.storm, i) }
+  // A change is marked as missed just when the forecaster detected it before the next one began,
+  // and the player's needle didn't get there in that time.
+  claim every change in @changes {
+    (change.verdict == :missed) == was_missed(@round, change.shift)
+  }
+
+// A storm's spells have no gaps, so the end of the new spell is the start of the next change.
+spec fn shift_after(storm: Storm, index: Int) -> Shift {
+  require 0 <= index < storm.spells.size - 1
+
+  (before, after) = (storm.spells[index], storm.spells[index + 1])
+  Shift { start: after.start, end: after.end, from: before.mix, to: after.mix }
+}
+
+spec fn was_missed(round: Round, shift: Shift) -> Bool {
+  detects(round.forecast_trace(), shift) and not arrives(round.needles, shift)
+}
+
+pub fn Review.new(take round: Round) -> Review {
+  require round.is_over()
+  claim identical(result.round, old round)
+
+  spells = round.storm.spells
+  forecasts = round.forecast_trace()
+  changes =
+    List.filled_by(spells.size - 1, i => Change(spells[i], spells[i + 1], round.needles, forecasts))
+  temptations = find_streaks(round.storm)
+    .map(streak => { Temptation { streak, chase: streak.chase_in(round.needles) } })
+
+  errors = Errors {
+    player: average_error(round.storm, round.needles),
+    forecaster: average_error(round.storm, forecasts),
+    idle: average_error(round.storm, List.filled(day_ticks, Percent(50))),
+  }
+
+  Review { round, changes, temptations, errors }
+}
+
+fn average_error(storm: Storm, trace: [Percent]) -> Int {
+  var total = 0
+  for tick, needle in trace { total += (needle - storm.mix_at(tick)).abs() }
+  (total * 10 + day_ticks / 2) / day_ticks
+}
+
+// The rank goes by how much of the way the player got from an idle needle to the forecaster.
+pub fn Errors.rank(self) -> Rank {
+  // Doing nothing earns nothing, even on a day that fools the forecaster.
+  claim (result == :seaweed) == (@player >= @idle)
+  claim (result == :chief) == (@player < @forecaster and @player < @idle)
+
+  (gained, possible) = (@idle - @player, @idle - @forecaster)
+  if gained <= 0 { return :seaweed }
+  if gained > possible { return :chief }
+  if gained * 10 >= possible * 7 { return :barometer }
+  if gained * 10 >= possible * 4 { return :watcher }
+  :weathercock
+}

@@ -1,0 +1,47 @@
+import ./changes { Verdict }
+import ./helpers { played, stepped, storm_of }
+import ./storm { Rain }
+
+// Cats until noon, dogs until 4, and then cats by the mix, though only dogs happen to fall.
+fn review_of(moves: [(Int, Int)]) -> Review {
+  storm = storm_of([(0, 90), (240, 20), (480, 90)], "c.".repeat(120) + "d.".repeat(240))
+  Review(played(storm, stepped(moves)))
+}
+
+fn verdicts(review: Review) -> List<Verdict> { review.changes.map(change => change.verdict) }
+
+test "a change that the animals showed can be missed" {
+  expect verdicts(review_of([(0, 90)])) == [:missed, :in_place]
+}
+
+test "a change that the animals never showed can't be" {
+  expect verdicts(review_of([(0, 90), (300, 20)])) == [:slow, :excused]
+}
+
+test "the error is the average distance from the truth" {
+  errors = review_of([(0, 90), (300, 20)]).errors
+  expect errors.player == 292             // It's 70 points out for 300 of the 720 ticks.
+  expect errors.idle == 367               // It's 40, 30 and 40 points out.
+  expect 330 <= errors.forecaster <= 345  // Near 93% and then 7%, it's about 3, 13 and 83 out.
+  expect review_of([(0, 90), (240, 20), (480, 90)]).errors.player == 0
+}
+
+test "ranks run from the idle needle to the forecaster" {
+  ranks = [99, 100, 160, 161, 220, 221, 299, 300].map(player => {
+    Errors { player, forecaster: 100, idle: 300 }.rank()
+  })
+
+  expect ranks
+    == [:chief, :barometer, :barometer, :watcher, :watcher, :weathercock, :weathercock, :seaweed]
+}
+
+test "the forecaster is a worthy rival in every kind of rain" {
+  set_time_limit(120s)
+  rain = each(Rain.drizzle, Rain.downpour, Rain.cloudburst)
+  reviews = List.filled_by(30, seed => Review(played(Storm(rain, seed), stepped([(0, 50)]))))
+  changes = reviews.flat_map(review => review.changes)
+  detected = changes.count(change => change.forecaster is :followed(_))
+  expect detected * 4 >= changes.size * 3
+  expect reviews.sum(review => review.errors.forecaster) * 5
+    <= reviews.sum(review => review.errors.idle) * 3
+}
