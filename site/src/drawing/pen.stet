@@ -1,0 +1,76 @@
+// Small conveniences over the browser's 2D canvas.
+import browser
+import math { tau }
+
+pub type Pen = CanvasRenderingContext2D
+
+// Gives a canvas one pixel for each of the screen's, clears it, and sets its pen to draw in CSS
+// pixels. Returns its width and height in those.
+pub fn fit(pen: Pen) -> (F64, F64) {
+  canvas = pen.canvas
+  (width, height) = (F64(canvas.client_width), F64(canvas.client_height))
+  ratio = window.device_pixel_ratio
+  (across, down) =
+    ((width * ratio).to_int_clamped(1, 8192), (height * ratio).to_int_clamped(1, 8192))
+  if canvas.width != across or canvas.height != down {
+    canvas.width = across
+    canvas.height = down
+  }
+
+  pen.reset_transform()
+  pen.scale(ratio, ratio)
+  pen.clear_rect(0, 0, width, height)
+  pen.line_cap = :round
+  pen.line_join = :round
+  (width, height)
+}
+
+pub fn fill_box(pen: Pen, color: Str, x: F64, y: F64, width: F64, height: F64) {
+  pen.fill_style = color
+  pen.fill_rect(x, y, width, height)
+}
+
+pub fn fill_oval(pen: Pen, color: Str, x: F64, y: F64, radius_x: F64, radius_y: F64) {
+  pen.fill_style = color
+  pen.begin_path()
+  pen.ellipse(x, y, radius_x, radius_y, 0, 0, tau)
+  pen.fill()
+}
+
+pub fn fill_circle(pen: Pen, color: Str, x: F64, y: F64, radius: F64) {
+  fill_oval(pen, color, x, y, radius, radius)
+}
+
+// A shape is written as the path of an SVG.
+pub fn fill_shape(pen: Pen, color: Str, shape: Str) {
+  pen.fill_style = color
+  pen.fill(Path2D(shape))
+}
+
+pub fn stroke_shape(pen: Pen, color: Str, width: F64, shape: Str) {
+  pen.stroke_style = color
+  pen.line_width = width
+  pen.stroke(Path2D(shape))
+}
+
+// Strokes the pen's current path, such as the oval that was just filled.
+pub fn outline(pen: Pen, color: Str, width: F64) {
+  pen.stroke_style = color
+  pen.line_width = width
+  pen.stroke()
+}
+
+pub fn write(pen: Pen, color: Str, text: Str, x: F64, y: F64, align: CanvasTextAlign = :center) {
+  pen.fill_style = color
+  pen.text_align = align
+  pen.text_baseline = :middle
+  pen.fill_text(text, x, y)
+}
+
+// Draws with the origin moved to a point, and then puts the pen back as it was.
+pub fn placed(pen: Pen, x: F64, y: F64, draw: fn()) {
+  pen.save()
+  pen.translate(x, y)
+  draw()
+  pen.restore()
+}

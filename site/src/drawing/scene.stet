@@ -1,0 +1,24 @@
+// The whole view from the window, at any moment of a day.
+import browser
+import ../rules/units { day_ticks, ticks_per_second }
+import ./indoors { draw_window }
+import ./outdoors { draw_gutter, draw_houses, draw_raindrops, draw_sky }
+import ./pen { Pen, fit }
+import ./street { Street, scene_height }
+
+// `time` is in ticks, and may fall between two.
+pub fn draw_scene(pen: Pen, time: F64) {
+  (width, height) = fit(pen)
+  if width == 0.0 or height == 0.0 { return }
+  zoom = height / scene_height
+  pen.scale(zoom, zoom)
+
+  street = Street { width: width / zoom }
+  seconds = time / F64(ticks_per_second)
+  dusk = min(time / F64(day_ticks), 1.0).powi(3)
+  draw_sky(pen, street, seconds, dusk)
+  draw_houses(pen, street, dusk)
+  draw_raindrops(pen, street, seconds)
+  draw_gutter(pen, street, seconds, dusk)
+  draw_window(pen, street, seconds)
+}
