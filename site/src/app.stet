@@ -1,12 +1,14 @@
 import browser
 import ./drawing/scene { draw_scene }
+import ./rules/storm { Storm }
 import ./rules/units { ms_per_tick }
 
 fn paint(canvas: HTMLCanvasElement) {
   pen = canvas.get_context("2d") else return
+  storm = Storm(:downpour, 1)
   loop {
     now = await Window.next_frame()
-    draw_scene(pen, now / F64(ms_per_tick))
+    draw_scene(pen, storm, now / F64(ms_per_tick))
   }
 }
 

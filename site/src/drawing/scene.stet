@@ -1,13 +1,16 @@
 // The whole view from the window, at any moment of a day.
 import browser
+import ../rules/storm { Storm }
 import ../rules/units { day_ticks, ticks_per_second }
+import ./animals { draw_animal }
 import ./indoors { draw_window }
 import ./outdoors { draw_gutter, draw_houses, draw_raindrops, draw_sky }
 import ./pen { Pen, fit }
 import ./street { Street, scene_height }
+import ./tumble { pose_at }
 
 // `time` is in ticks, and may fall between two.
-pub fn draw_scene(pen: Pen, time: F64) {
+pub fn draw_scene(pen: Pen, storm: Storm, time: F64) {
   (width, height) = fit(pen)
   if width == 0.0 or height == 0.0 { return }
   zoom = height / scene_height
@@ -19,6 +22,15 @@ pub fn draw_scene(pen: Pen, time: F64) {
   draw_sky(pen, street, seconds, dusk)
   draw_houses(pen, street, dusk)
   draw_raindrops(pen, street, seconds)
+  draw_animals(pen, street, storm, time)
   draw_gutter(pen, street, seconds, dusk)
   draw_window(pen, street, seconds)
+}
+
+fn draw_animals(pen: Pen, street: Street, storm: Storm, time: F64) {
+  for tick, animal in storm.animals {
+    species = animal else continue
+    age = (time - F64(tick)) / F64(ticks_per_second)
+    if pose_at(street, tick, age) is some(pose) { draw_animal(pen, species, tick, pose, age) }
+  }
 }

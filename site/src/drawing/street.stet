@@ -12,6 +12,8 @@ pub fn Street.house_count(self) -> Int { (@width / 310.0).round().to_int_clamped
 
 pub fn Street.house_width(self) -> F64 { @width / F64(@house_count()) }
 
+pub fn Street.roof_slope(self) -> F64 { (gutter_y - ridge_y) / (@house_width() / 2.0) }
+
 // A narrow window has no room for curtains.
 pub fn Street.curtain_width(self) -> F64 {
   if @width < 700.0 { 0.0 } else { 84.0 }
