@@ -7,6 +7,10 @@
   --paper: #f8f1e1;
   --ink: #2b2530;
   --brass: #d9ab52;
+  --cat: #e07b1a;
+  --dog: #3f74c9;
+  --player: #c81e4a;
+  --forecaster: #0d8577;
   --bar-height: 3.5rem;
 }
 
@@ -36,5 +40,3 @@ h1 {
 h1 em { color: var(--brass); font-weight: 400; }
 
 canvas { display: block; width: 100%; height: 100%; }
-
-.stage { height: calc(100dvh - var(--bar-height) - 5rem); }

@@ -5,9 +5,6 @@ import ../rules/units { Species }
 import ./pen { Pen, fill_circle, fill_oval, fill_shape, outline, placed, stroke_shape }
 import ./tumble { Pose }
 
-pub const cat_color = "#e07b1a"
-pub const dog_color = "#3f74c9"
-
 const ink = "#2b2233"
 const pink = "#f58a9b"
 const cream = "#ffe9c7"

@@ -3,14 +3,15 @@ import browser
 import ../rules/storm { Storm }
 import ../rules/units { day_ticks, ticks_per_second }
 import ./animals { draw_animal }
+import ./dial { Needle, draw_dial }
 import ./indoors { draw_window }
 import ./outdoors { draw_gutter, draw_houses, draw_raindrops, draw_sky }
-import ./pen { Pen, fit }
-import ./street { Street, scene_height }
+import ./pen { Pen, fit, placed }
+import ./street { Street, scene_height, sill_y }
 import ./tumble { pose_at }
 
 // `time` is in ticks, and may fall between two.
-pub fn draw_scene(pen: Pen, storm: Storm, time: F64) {
+pub fn draw_scene(pen: Pen, storm: Storm, time: F64, needles: [Needle]) {
   (width, height) = fit(pen)
   if width == 0.0 or height == 0.0 { return }
   zoom = height / scene_height
@@ -25,6 +26,7 @@ pub fn draw_scene(pen: Pen, storm: Storm, time: F64) {
   draw_animals(pen, street, storm, time)
   draw_gutter(pen, street, seconds, dusk)
   draw_window(pen, street, seconds)
+  placed(pen, street.width / 2.0, sill_y + 6.0, () => draw_dial(pen, needles))
 }
 
 fn draw_animals(pen: Pen, street: Street, storm: Storm, time: F64) {

@@ -1,0 +1,7 @@
+// The colors that mean something, on the dial and on the chart. style.css has them too.
+pub const cat_color = "#e07b1a"
+pub const dog_color = "#3f74c9"
+pub const player_color = "#c81e4a"
+pub const forecaster_color = "#0d8577"
+pub const truth_color = "#2b2530"
+pub const paper_color = "#f8f1e1"

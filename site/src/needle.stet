@@ -1,0 +1,63 @@
+// The player's needle, and the ways to move it.
+import ./rules/units { Percent }
+
+// The pointer reaches the end of the scale this far in from each side, as the slider below does.
+const side_margin = 0.14
+
+// An arrow key moves the needle a little at once, and then steadily for as long as it's held.
+const points_per_press = 2.0
+const points_per_second = 70.0
+
+var position = 50.0
+var is_left_held = false
+var is_right_held = false
+
+pub live percent: Percent = @position.round().to_int_clamped(0, 100)
+
+pub fn move_to(percent: F64) { @position = percent.clamp(0.0, 100.0) }
+
+pub fn follow(pointer: PointerEvent) {
+  move_to((pointer.x / pointer.width - side_margin) / (1.0 - 2.0 * side_margin) * 100.0)
+}
+
+pub fn press(event: KeyEvent) {
+  if event.alt or event.ctrl or event.meta { return }
+  match event.key {
+    "ArrowLeft" => @is_left_held = true
+    "ArrowRight" => @is_right_held = true
+    else => return
+  }
+
+  event.prevent_default()
+  if not event.repeat { push(points_per_press) }
+}
+
+pub fn release(event: KeyEvent) {
+  if event.key == "ArrowLeft" { @is_left_held = false }
+  if event.key == "ArrowRight" { @is_right_held = false }
+}
+
+fn push(points: F64) {
+  if @is_left_held == @is_right_held { return }
+  move_to(if @is_right_held { @position + points } else { @position - points })
+}
+
+task glide {
+  run while @is_left_held or @is_right_held
+
+  var last_frame = await Window.next_frame()
+  loop {
+    now = await Window.next_frame()
+    push(points_per_second * min(now - last_frame, 100.0) / 1000.0)
+    last_frame = now
+  }
+}
+
+// A key that's let go in another window is never reported.
+task release_keys {
+  loop {
+    await Window.wait_for(["blur", "visibilitychange"])
+    @is_left_held = false
+    @is_right_held = false
+  }
+}

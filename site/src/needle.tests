@@ -1,0 +1,62 @@
+import math { pi }
+import test_tabs { BrowserTab, TestColor, css, open_tab, wait }
+
+with test_tabs
+
+fn reading(tab: BrowserTab) -> Text { tab.texts(css(".reading"))[0] }
+
+fn open_slowly() -> BrowserTab {
+  tab = open_tab("/")
+  tab.set_frame_rate(10)
+  tab
+}
+
+test "the needle follows the mouse across the window, and stops at the ends" {
+  tab = open_slowly()
+  width = tab.bounding_box(css("canvas")).width
+  for (across, expected) in [(0.05, "0% cats"), (0.32, "25% cats"), (0.95, "100% cats")] {
+    tab.point_at(css("canvas"), width * across, 600.0)
+    expect reading(tab) == expected
+  }
+}
+
+test "a finger drags it, and it stays put if the touch is interrupted" {
+  tab = open_slowly()
+  width = tab.bounding_box(css("canvas")).width
+  tab.finger_down(css("canvas"), width * 0.32, 600.0)
+  expect reading(tab) == "25% cats"
+  tab.finger_move(css("canvas"), width * 0.68, 500.0)
+  tab.cancel_touch()
+  expect reading(tab) == "75% cats"
+}
+
+test "an arrow key nudges it, and sweeps it while held" {
+  tab = open_slowly()
+  tab.press("right")
+  wait(1s)
+  expect reading(tab) == "52% cats"
+  tab.key_down("left")
+  wait(2s)
+  expect reading(tab) == "0% cats"
+}
+
+test "a key that was held when the tab was hidden is let go" {
+  tab = open_slowly()
+  tab.key_down("right")
+  tab.hide()
+  before = reading(tab)
+  tab.show()
+  wait(2s)
+  expect reading(tab) == before and before != "100% cats"
+}
+
+test "the dial points where the slider is set" {
+  tab = open_slowly()
+  tab.type("Your forecast, in percent cats", "75")
+  wait(200ms)
+  box = tab.bounding_box(css("canvas"))
+  (pivot_x, pivot_y, reach) = (box.width / 2.0, box.height * 0.96, 50.0 * (pi / 4.0).sin())
+  crimson = TestColor { r: 200, g: 30, b: 74, a: 255 }
+  expect tab.color_at(css("canvas"), pivot_x + reach, pivot_y - reach) == crimson
+  expect tab.color_at(css("canvas"), pivot_x - reach, pivot_y - reach) != crimson
+}
