@@ -4,6 +4,7 @@
 
 :root {
   --font-heading: "Iowan Old Style", "Palatino Linotype", Palatino, Georgia, "Liberation Serif", serif;
+  --font-size: 15px;
   --paper: #f8f1e1;
   --ink: #2b2530;
   --brass: #d9ab52;
@@ -31,12 +32,27 @@ html, body { background: #201b29; }
   height: var(--bar-height);
 }
 
+.room > header button { color: var(--paper); }
+
 h1 {
   margin: 0 auto 0 0;
   font-size: clamp(1rem, 4.4vw, 1.6rem);
   white-space: nowrap;
 }
 
+h2, h3 { font-family: var(--font-heading); }
 h1 em { color: var(--brass); font-weight: 400; }
 
 canvas { display: block; width: 100%; height: 100%; }
+
+.paper {
+  --muted: #ebe1cb;
+  --border: #dbd0b8;
+  border-radius: 6px;
+  background: var(--paper);
+  color: var(--ink);
+  box-shadow: 0 10px 36px rgb(0 0 0 / 0.4);
+}
+
+/* The blur keeps a pause from being used to count the sky at leisure. */
+dialog::backdrop { backdrop-filter: blur(28px) grayscale(1); }

@@ -13,6 +13,15 @@
 
 canvas { cursor: ew-resize; touch-action: none; }
 
+.dusk {
+  position: absolute;
+  inset: 14% 12% auto;
+  font: italic clamp(1.2rem, 3vw, 2rem) var(--font-heading);
+  text-align: center;
+  text-shadow: 0 2px 8px #000;
+  pointer-events: none;
+}
+
 /* The side columns match `side_margin` in needle.stet, so that the thumb stays under the pointer. */
 .controls {
   display: grid;
@@ -24,12 +33,26 @@ canvas { cursor: ew-resize; touch-action: none; }
   user-select: none;
 }
 
-.needle { grid-column: 2; }
 .controls p { margin: 0; }
+.tally { line-height: 1.15; }
+.tally strong { display: block; font-size: clamp(1.2rem, 3vw, 1.9rem); }
+.tally.dog { color: #9cc0f7; }
+.tally.cat { color: #ffab4d; }
+
+.needle {
+  grid-column: 2;
+  display: grid;
+  grid-template-columns: 1fr auto 1fr;
+  align-items: baseline;
+}
+
+.clock { grid-area: 2 / 1; text-align: start; opacity: 0.75; }
+.time-left { grid-area: 2 / 3; text-align: end; opacity: 0.75; }
+.reading { grid-area: 2 / 2; }
 .reading strong { font-size: 1.25rem; }
 
 #needle {
-  display: block;
+  grid-column: 1 / -1;
   width: 100%;
   height: 1.75rem;
   appearance: none;

@@ -3,17 +3,38 @@ import browser
 import ./drawing/colors { player_color }
 import ./drawing/dial { Needle }
 import ./drawing/scene { draw_scene }
+import ./drawing/pen { Pen }
+import ./game
 import ./needle
+import ./rules/round { day_ms }
 import ./rules/storm { Storm }
 import ./rules/units { ms_per_tick }
+import ./welcome { Welcome }
+import ./wording { time_of_day }
+
+// The storm behind the welcome begins with its sky already full, and repeats once it has drained.
+const sample_head_start_ms = 6000.0
+const sample_length_ms = 78_000.0
+
+live sample_storm = Storm(game.rain, 7)
 
 fn paint(canvas: HTMLCanvasElement) {
   pen = canvas.get_context("2d") else return
-  storm = Storm(:downpour, 1)
+  is_still = Window.matches_media("(prefers-reduced-motion: reduce)")
   loop {
     now = await Window.next_frame()
-    needles = [Needle { percent: F64(needle.percent), color: player_color }]
-    draw_scene(pen, storm, now / F64(ms_per_tick), needles)
+    draw(pen, if is_still { 0.0 } else { now })
+  }
+}
+
+fn draw(pen: Pen, sample_ms: F64) {
+  needles = [Needle { percent: F64(needle.percent), color: player_color }]
+  if game.round is some(round) {
+    ms = F64(round.elapsed_ms + game.ms_since_dusk)
+    draw_scene(pen, round.storm, ms / F64(ms_per_tick), needles)
+  } else {
+    ms = (sample_head_start_ms + sample_ms).floor_mod(sample_length_ms)
+    draw_scene(pen, @sample_storm, ms / F64(ms_per_tick), needles)
   }
 }
 
@@ -27,9 +48,15 @@ pub view Stage() {
         on.pointermove={needle.follow(event)}
         on.mount={await paint(element)}
       ></canvas>
+      if game.phase == :welcome { <Welcome/> }
+      if game.ms_since_dusk > 0 {
+        <p class="dusk" role="status">"Clearing up. Here comes the evening paper…"</p>
+      }
     </div>
     <div class="controls">
+      if game.round is some(round) { <Tally count={round.dogs} noun="dog"/> }
       <NeedleSlider/>
+      if game.round is some(round) { <Tally count={round.cats} noun="cat"/> }
     </div>
   </main>
 }
@@ -46,5 +73,15 @@ view NeedleSlider() {
       on.input={needle.move_to(F64(value))}
     />
     <p class="reading"><strong>"{needle.percent}%"</strong> " cats"</p>
+    if game.round is some(round) {
+      <p class="clock">{time_of_day(round.needles.size)}</p>
+      <p class="time-left" role="timer">"{(day_ms - round.elapsed_ms).ceil_div(1000)} s left"</p>
+    }
   </div>
+}
+
+view Tally(count: Int, noun: Literal) {
+  <p class="tally {noun}">
+    <strong>"{count}"</strong> if count == 1 { " {noun}" } else { " {noun}s" }
+  </p>
 }

@@ -26,7 +26,11 @@ pub fn draw_scene(pen: Pen, storm: Storm, time: F64, needles: [Needle]) {
   draw_animals(pen, street, storm, time)
   draw_gutter(pen, street, seconds, dusk)
   draw_window(pen, street, seconds)
-  placed(pen, street.width / 2.0, sill_y + 6.0, () => draw_dial(pen, needles))
+  placed(pen, street.width / 2.0, sill_y + 6.0, () => {
+    shrink = min(street.width / 420.0, 1.0)
+    pen.scale(shrink, shrink)
+    draw_dial(pen, needles)
+  })
 }
 
 fn draw_animals(pen: Pen, street: Street, storm: Storm, time: F64) {

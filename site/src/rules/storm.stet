@@ -5,7 +5,9 @@ import ./units { Percent, Species, Tick, day_ticks }
 // The first animal needs time to drop in from above the window.
 const first_animal_tick = 5
 
-pub type Seed = Int where 0 <= it <= 999_999
+pub const seed_count = 1_000_000
+
+pub type Seed = Int where 0 <= it < seed_count
 
 // Both ends are included.
 pub data Span { least: Tick, most: Tick } where 1 <= least <= most

@@ -1,0 +1,74 @@
+// The state of the game, from the welcome to the evening's report.
+import ./needle
+import ./rules/review { Review }
+import ./rules/round { Round }
+import ./rules/storm { Rain, Storm, seed_count }
+import ./rules/units { ms_per_tick }
+
+// After the day ends, the last animals get this long to land.
+const clearing_ms = 2500
+
+pub type Phase = welcome | playing | paused | finished
+
+pub var phase = Phase.welcome
+pub var rain = Rain.downpour
+pub var round: Round? = none
+pub var review: Review? = none
+pub var ms_since_dusk = 0
+
+pub fn choose(rain: Rain) { @rain = rain }
+
+pub fn start() {
+  @round = Round(Storm(@rain, Random.below(seed_count)))
+  @review = none
+  @ms_since_dusk = 0
+  @phase = :playing
+  needle.move_to(50.0)
+  Window.focus("needle")
+}
+
+pub fn pause() {
+  if @phase == :playing { @phase = :paused }
+}
+
+pub fn resume() {
+  if @phase == :paused { @phase = :playing }
+}
+
+pub fn leave() {
+  @round = none
+  @review = none
+  @phase = :welcome
+}
+
+fn play_frame(ms: Size) {
+  if edit @round is some(round) {
+    if not round.is_over() {
+      round.advance(ms, needle.percent)
+    } else if @ms_since_dusk < clearing_ms {
+      @ms_since_dusk += min(ms, ms_per_tick)
+    } else {
+      @review = Review(round)
+      @phase = :finished
+    }
+  }
+}
+
+// The day moves only when a frame is drawn, so no animal goes by unseen.
+task run_clock {
+  run while @phase == :playing
+
+  var last_frame = (await Window.next_frame()).to_int_clamped()
+  loop {
+    now = (await Window.next_frame()).to_int_clamped()
+    play_frame(now - last_frame)
+    last_frame = now
+  }
+}
+
+task pause_when_hidden {
+  loop {
+    await Window.wait_for(["visibilitychange"])
+    if not Window.is_visible() { pause() }
+  }
+}

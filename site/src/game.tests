@@ -1,0 +1,65 @@
+import test_tabs { BrowserTab, css, open_tab, role, wait }
+
+with test_tabs
+
+// At ten frames a second each frame is a tick.
+fn start_day() -> BrowserTab {
+  tab = open_tab("/")
+  tab.set_frame_rate(10)
+  tab.click("Start the day")
+  tab
+}
+
+fn clock(tab: BrowserTab) -> Text { tab.texts(css(".clock"))[0] }
+
+test "the clock runs at an hour in six seconds" {
+  tab = start_day()
+  wait(6s)
+  expect clock(tab) == "9:00 am" and tab.texts(role(:timer)) == ["66 s left"]
+}
+
+test "a pause stops the day, however it's begun and ended" {
+  tab = start_day()
+  wait(1s)
+  match each("button", "key", "hiding") {
+    "button" => tab.click("Pause")
+    "key" => tab.press("p")
+    else => {
+      tab.hide()
+      wait(1m)
+      tab.show()
+    }
+  }
+
+  wait(2s)
+  expect tab.is_visible("Rain stopped play")
+  match each("button", "p", "escape") {
+    "button" => tab.click("Carry on")
+    key => tab.press(key)
+  }
+
+  expect clock(tab) == "8:10 am"
+  wait(1s)
+  expect clock(tab) == "8:20 am"
+}
+
+test "a key that's let go during a pause doesn't stick" {
+  tab = start_day()
+  tab.key_down("right")
+  tab.press("p")
+  tab.key_up("right")
+  tab.click("Carry on")
+  wait(2s)
+  expect tab.texts(css(".reading")) == ["52% cats"]
+}
+
+test "a day that's given up leaves nothing behind" {
+  tab = start_day()
+  tab.press("left")
+  wait(3s)
+  tab.click("Pause")
+  tab.click("Give up this day")
+  tab.click("Start the day")
+  expect clock(tab) == "8:00 am"
+  expect tab.texts(css(".tally, .reading")) == ["0 dogs", "50% cats", "0 cats"]
+}

@@ -1,0 +1,31 @@
+.welcome {
+  position: absolute;
+  top: 7%;
+  left: 50%;
+  translate: -50%;
+  display: grid;
+  grid-auto-rows: max-content;
+  justify-items: center;
+  gap: 0.7rem;
+  width: min(27rem, 100% - 2.25rem);
+  max-height: 88%;
+  overflow: auto;
+  padding: clamp(1rem, 3vw, 1.5rem);
+  text-align: center;
+}
+
+h2 { margin: 0; font-size: clamp(1.35rem, 5vw, 1.8rem); }
+p { margin: 0; }
+.outlook { margin-top: -0.3rem; font-style: italic; }
+.primary { min-height: 2.75rem; padding-inline: 2rem; font-size: 1.05rem; }
+
+/* On a phone the card would hide the whole sky, so it sits over the street. */
+@media (width < 40rem) {
+  .welcome { top: auto; bottom: 1.1rem; }
+}
+
+@media (height < 32rem) {
+  .welcome { width: min(44rem, 100% - 2.25rem); gap: 0.35rem; padding-block: 0.5rem; }
+  h2 { font-size: 1.2rem; }
+  .outlook { display: none; }
+}

@@ -1,0 +1,27 @@
+// The card that explains the game and starts it.
+import ./game
+import ./rules/storm { Rain }
+
+table outlook(rain: Rain) -> Str {
+  :drizzle    => "Long spells, and big changes."
+  :downpour   => "A steady soaking, with a few surprises."
+  :cloudburst => "Thick and fast, with quick, sly changes."
+}
+
+pub view Welcome() {
+  <section class="welcome paper light">
+    <h2>"It’s raining cats and dogs."</h2>
+    <p>
+      "But how much of it is cats? Keep the needle on your best guess. The mix holds for a while, "
+      "then shifts without warning, and a statistical forecaster is watching the same sky."
+    </p>
+    <div class="segmented" role="group" aria-label="How hard it rains">
+      for rain in Rain.all {
+        <button aria-pressed={game.rain == rain} on.click={game.choose(rain)}>{rain.label}</button>
+      }
+    </div>
+    <p class="outlook muted">{outlook(game.rain)}</p>
+    <button class="primary" autofocus on.click={game.start()}>"Start the day"</button>
+    <small class="muted">"Move the mouse, drag, or hold ← →. A day takes 72 seconds."</small>
+  </section>
+}

@@ -1,0 +1,8 @@
+// Puts the game's numbers into words.
+import ./rules/units { Tick, first_hour, ticks_per_hour }
+
+pub fn time_of_day(tick: Tick) -> Text {
+  hour = first_hour + tick / ticks_per_hour
+  minutes = (tick % ticks_per_hour).zero_pad(2)
+  "{(hour - 1) % 12 + 1}:{minutes} {if hour < 12 { "am" } else { "pm" }}"
+}
