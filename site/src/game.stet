@@ -1,8 +1,10 @@
 // The state of the game, from the welcome to the evening's report.
+import router
+import ./invitation { Invitation }
 import ./needle
 import ./rules/review { Review }
 import ./rules/round { Round }
-import ./rules/storm { Rain, Storm, seed_count }
+import ./rules/storm { Rain, Seed, Storm, seed_count }
 import ./rules/units { ms_per_tick }
 
 // After the day ends, the last animals get this long to land.
@@ -10,16 +12,24 @@ const clearing_ms = 2500
 
 pub type Phase = welcome | playing | paused | finished
 
+// The storm that the page's link names, until it has been played.
+var invitation = Invitation.read(router.query("rain"), router.query("storm"))
+
 pub var phase = Phase.welcome
-pub var rain = Rain.downpour
+pub var rain = @invitation?.rain else Rain.downpour
+pub var seed: Seed = 0
 pub var round: Round? = none
 pub var review: Review? = none
 pub var ms_since_dusk = 0
 
+pub live invited_seed: Seed? = if @invitation?.rain == @rain { @invitation?.seed } else { none }
+
 pub fn choose(rain: Rain) { @rain = rain }
 
 pub fn start() {
-  @round = Round(Storm(@rain, Random.below(seed_count)))
+  @seed = @invited_seed else Random.below(seed_count)
+  if @invited_seed is not none { @invitation = none }
+  @round = Round(Storm(@rain, @seed))
   @review = none
   @ms_since_dusk = 0
   @phase = :playing

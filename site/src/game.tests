@@ -1,14 +1,7 @@
-import test_tabs { BrowserTab, css, open_tab, role, wait }
+import test_tabs { BrowserTab, css, role, wait }
+import ./helpers { start_day }
 
 with test_tabs
-
-// At ten frames a second each frame is a tick.
-fn start_day() -> BrowserTab {
-  tab = open_tab("/")
-  tab.set_frame_rate(10)
-  tab.click("Start the day")
-  tab
-}
 
 fn clock(tab: BrowserTab) -> Text { tab.texts(css(".clock"))[0] }
 

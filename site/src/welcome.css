@@ -27,5 +27,4 @@ p { margin: 0; }
 @media (height < 32rem) {
   .welcome { width: min(44rem, 100% - 2.25rem); gap: 0.35rem; padding-block: 0.5rem; }
   h2 { font-size: 1.2rem; }
-  .outlook { display: none; }
 }

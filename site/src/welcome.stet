@@ -20,7 +20,13 @@ pub view Welcome() {
         <button aria-pressed={game.rain == rain} on.click={game.choose(rain)}>{rain.label}</button>
       }
     </div>
-    <p class="outlook muted">{outlook(game.rain)}</p>
+    <p class="outlook muted">
+      if game.invited_seed is some(seed) {
+        "You’ve been sent storm no. {seed}."
+      } else {
+        {outlook(game.rain)}
+      }
+    </p>
     <button class="primary" autofocus on.click={game.start()}>"Start the day"</button>
     <small class="muted">"Move the mouse, drag, or hold ← →. A day takes 72 seconds."</small>
   </section>
