@@ -1,9 +1,11 @@
 import icons { Icon }
 import widgets/dialog
 import widgets/shortcuts
+import widgets/toasts
 import widgets/tooltips
 import ./game
 import ./needle
+import ./report/report { Report }
 import ./stage { Stage }
 
 type Shortcut = pause
@@ -37,12 +39,13 @@ view Page() {
         </button>
       }
     </header>
-    if game.phase == :finished {
-      <button on.click={game.start()}>"Another day"</button>
+    if game.review is some(review) {
+      <Report review={review}/>
     } else {
       <Stage/>
     }
     if game.phase == :paused { <Paused/> }
+    <toasts.ToastList/>
     <tooltips.Tooltips/>
   </div>
 }

@@ -48,6 +48,7 @@ pub fn resume() {
 pub fn leave() {
   @round = none
   @review = none
+  @ms_since_dusk = 0
   @phase = :welcome
 }
 

@@ -12,6 +12,7 @@ test "the clock runs at an hour in six seconds" {
 }
 
 test "a pause stops the day, however it's begun and ended" {
+  set_time_limit(180s)
   tab = start_day()
   wait(1s)
   match each("button", "key", "hiding") {

@@ -6,3 +6,6 @@ pub fn time_of_day(tick: Tick) -> Text {
   minutes = (tick % ticks_per_hour).zero_pad(2)
   "{(hour - 1) % 12 + 1}:{minutes} {if hour < 12 { "am" } else { "pm" }}"
 }
+
+// Errors are kept in tenths of a point, and a tick is a tenth of a second.
+pub fn tenths(count: Int) -> Text { (F64(count) / 10.0).to_fixed(1) }

@@ -1,0 +1,54 @@
+.report {
+  display: grid;
+  grid-template-columns: minmax(0, 1fr);
+  gap: 1.1rem;
+  margin-bottom: 2rem;
+  padding: 1rem clamp(0.9rem, 2.5vw, 2rem) 2rem;
+}
+
+.masthead {
+  display: grid;
+  grid-template-columns: 1fr auto 1fr;
+  align-items: baseline;
+  margin: 0;
+  padding-bottom: 0.3rem;
+  border-bottom: 4px double var(--ink);
+  font-family: var(--font-heading);
+}
+
+.masthead strong { font-size: 1.25rem; letter-spacing: 0.14em; text-transform: uppercase; }
+.masthead span:last-child { text-align: end; }
+
+header {
+  display: flex;
+  flex-wrap: wrap;
+  align-items: center;
+  justify-content: space-between;
+  gap: 0.75rem 1.5rem;
+}
+
+header .row { --gap: 0.25rem; }
+h2 { margin: 0; font-size: clamp(1.6rem, 3vw, 2.2rem); line-height: 1.15; outline: none; }
+hgroup p { margin: 0.2rem 0 0; color: var(--ink); font-size: 1.05rem; }
+
+.figures {
+  display: grid;
+  grid-template-columns: repeat(4, 1fr);
+  gap: 0.75rem 1.25rem;
+  margin: 0;
+  padding-block: 0.7rem;
+  border-block: 1px solid var(--border);
+}
+
+.figures div { display: block; }
+dt { color: var(--ink); font-weight: 600; }
+dd { margin: 0; color: var(--muted-foreground); font-size: 0.82rem; }
+dt + dd { color: var(--ink); font: 700 1.6rem/1.25 var(--font-heading); }
+dd.player { color: var(--player); }
+dd.forecaster { color: var(--forecaster); }
+
+@media (width < 48rem) {
+  .masthead { grid-template-columns: auto auto; font-size: 0.8rem; }
+  .masthead strong { grid-area: 1 / 1 / 2 / 3; text-align: center; }
+  .figures { grid-template-columns: 1fr 1fr; }
+}

@@ -1,0 +1,73 @@
+// The evening paper, which reports on a finished day.
+import browser
+import icons { Icon }
+import widgets/toasts
+import ../game
+import ../invitation { Invitation }
+import ../rules/review { Review }
+import ../wording { tenths }
+import ./bulletin { headline, outcome, verdict_counts }
+
+action copy_link() {
+  skip if running
+
+  query = Invitation { rain: game.rain, seed: game.seed }.query()
+  link = "{window.location.origin}{window.location.pathname}{query}"
+  if await Clipboard.write(link) {
+    toasts.show("Link copied. Whoever opens it gets this same storm.", kind: :success)
+  } else {
+    toasts.show("This browser wouldn’t copy the link. It’s {link}", kind: :error, duration: 0s)
+  }
+}
+
+pub view Report(review: Review) {
+  <main class="report paper light">
+    <p class="masthead">
+      <span>"{game.rain.label}, storm no. {game.seed}"</span>
+      <strong>"The Evening Gutter"</strong>
+      <span>
+        "Rainfall: {review.round.cats.with_noun("cat", "cats")}, {review.round.dogs.with_noun("dog", "dogs")}"
+      </span>
+    </p>
+    <header>
+      <hgroup>
+        <h2 tabindex="-1" autofocus>{headline(review.round.storm)}</h2>
+        <p><strong>"{review.errors.rank().title}."</strong> " {outcome(review.errors)}"</p>
+      </hgroup>
+      <div class="row">
+        <button class="primary" on.click={game.start()}>"Another day"</button>
+        <button class="ghost" on.click={game.leave()}>"Change the rain"</button>
+        <button class="ghost" on.click={copy_link()}><Icon name={icons.link}/>"Share"</button>
+      </div>
+    </header>
+    <Figures review={review}/>
+  </main>
+}
+
+view Figures(review: Review) {
+  live followed = review.changes.count(change => change.player is :followed(_))
+  live chased = review.temptations.count(temptation => temptation.chase is not none)
+
+  <dl class="figures">
+    <div>
+      <dt>"Your average error"</dt>
+      <dd class="player">"{tenths(review.errors.player)} points"</dd>
+      <dd>"Left at 50%, it would be {tenths(review.errors.idle)}"</dd>
+    </div>
+    <div>
+      <dt>"The forecaster’s"</dt>
+      <dd class="forecaster">"{tenths(review.errors.forecaster)} points"</dd>
+      <dd>"It saw only what you saw"</dd>
+    </div>
+    <div>
+      <dt>"Changes followed"</dt>
+      <dd>"{@followed} of {review.changes.size}"</dd>
+      <dd>{verdict_counts(review.changes)}</dd>
+    </div>
+    <div>
+      <dt>"Lucky streaks chased"</dt>
+      <dd>"{@chased} of {review.temptations.size}"</dd>
+      <dd>"Runs that only looked like a change"</dd>
+    </div>
+  </dl>
+}
