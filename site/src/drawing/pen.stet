@@ -25,6 +25,18 @@ pub fn fit(pen: Pen) -> (F64, F64) {
   (width, height)
 }
 
+// Draws a canvas at once, and again whenever its size or the moment that it shows has changed.
+pub fn keep_drawn(canvas: HTMLCanvasElement, moment: fn() -> F64, draw: fn(Pen)) {
+  pen = canvas.get_context("2d") else return
+  var drawn: (Int, Int, F64, F64)? = none
+  loop {
+    wanted = (canvas.client_width, canvas.client_height, window.device_pixel_ratio, moment())
+    if drawn != wanted { draw(pen) }
+    drawn = wanted
+    _ = await Window.next_frame()
+  }
+}
+
 pub fn fill_box(pen: Pen, color: Str, x: F64, y: F64, width: F64, height: F64) {
   pen.fill_style = color
   pen.fill_rect(x, y, width, height)

@@ -7,6 +7,7 @@ import ../invitation { Invitation }
 import ../rules/review { Review }
 import ../wording { tenths }
 import ./bulletin { headline, outcome, verdict_counts }
+import ./chart_view { Chart }
 
 action copy_link() {
   skip if running
@@ -41,6 +42,7 @@ pub view Report(review: Review) {
       </div>
     </header>
     <Figures review={review}/>
+    <Chart review={review}/>
   </main>
 }
 

@@ -1,0 +1,24 @@
+// The chart of the day, and its key.
+import browser
+import ../drawing/chart { draw_chart }
+import ../drawing/pen { keep_drawn }
+import ../rules/review { Review }
+
+pub view Chart(review: Review) {
+  <figure>
+    <canvas
+      id="chart"
+      role="img"
+      aria-label="A chart of the share of cats through the day: yours, the forecaster’s and the true one"
+      on.mount={await keep_drawn(element, () => 0.0, pen => draw_chart(pen, review))}
+    ></canvas>
+    <figcaption>
+      <span class="truth">"True share of cats"</span>
+      <span class="player">"You"</span>
+      <span class="forecaster">"Forecaster, and its 80% range"</span>
+      <span class="late">"Slow or missed"</span>
+      <span class="streak">"Lucky streak"</span>
+      <span class="chased">"Chased"</span>
+    </figcaption>
+  </figure>
+}
