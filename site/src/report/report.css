@@ -47,6 +47,12 @@ dt + dd { color: var(--ink); font: 700 1.6rem/1.25 var(--font-heading); }
 dd.player { color: var(--player); }
 dd.forecaster { color: var(--forecaster); }
 
+.spread { display: grid; gap: 1.25rem 1.75rem; }
+
+@media (width >= 60rem) {
+  .spread { grid-template-columns: minmax(0, 7fr) minmax(0, 3fr); }
+}
+
 @media (width < 48rem) {
   .masthead { grid-template-columns: auto auto; font-size: 0.8rem; }
   .masthead strong { grid-area: 1 / 1 / 2 / 3; text-align: center; }

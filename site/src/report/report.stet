@@ -8,6 +8,7 @@ import ../rules/review { Review }
 import ../wording { tenths }
 import ./bulletin { headline, outcome, verdict_counts }
 import ./chart_view { Chart }
+import ./moments { Changes, Chases }
 
 action copy_link() {
   skip if running
@@ -43,6 +44,10 @@ pub view Report(review: Review) {
     </header>
     <Figures review={review}/>
     <Chart review={review}/>
+    <div class="spread">
+      <Changes changes={review.changes}/>
+      <Chases review={review}/>
+    </div>
   </main>
 }
 

@@ -1,0 +1,28 @@
+section { min-width: 0; }
+h3 { margin: 0 0 0.4rem; font-size: 1.25rem; }
+p { margin: 0; }
+ul { margin: 0; padding: 0; list-style: none; }
+
+li {
+  display: flex;
+  align-items: center;
+  justify-content: space-between;
+  gap: 0.5rem;
+  padding-block: 0.55rem;
+  border-top: 1px solid var(--border);
+}
+
+.changes { --background: var(--paper); --card: var(--paper); }
+.footnote { margin-top: 0.6rem; color: var(--muted-foreground); font-size: 0.82rem; }
+
+.numeral {
+  display: inline-block;
+  width: 1.2rem;
+  margin-right: 0.2rem;
+  border-radius: 50%;
+  background: var(--ink);
+  color: var(--paper);
+  font-size: 0.72rem;
+  line-height: 1.2rem;
+  text-align: center;
+}

@@ -1,0 +1,98 @@
+// The moments that mattered: each change in the mix, and each streak that was chased.
+import fields
+import extra/data_table
+import ../rules/changes { Change, Response, Shift, Verdict }
+import ../rules/review { Review }
+import ../rules/streaks { Chase, Streak }
+import ../rules/units { Percent }
+import ../wording { tenths, time_of_day }
+
+data ChangeRow { index: Int, time: Text, mix: Text, you: Text, forecaster: Text, verdict: Verdict }
+ChangeRow is fields.Fields
+
+fn row_for(change: Change, index: Int) -> ChangeRow {
+  ChangeRow {
+    index,
+    time: time_of_day(change.shift.start),
+    mix: "{change.shift.from}% → {change.shift.to}%",
+    you: response_text(change.player, change.shift),
+    forecaster: response_text(change.forecaster, change.shift),
+    verdict: change.verdict,
+  }
+}
+
+fn response_text(response: Response, shift: Shift) -> Text {
+  match response {
+    :followed(tick) => "{tenths(tick - shift.start)} s"
+    :already_there => "Already there"
+    :stayed_behind => "Not in time"
+  }
+}
+
+table tone(verdict: Verdict) -> Literal {
+  :ahead or :caught     => "success"
+  :slow                 => "warning"
+  :missed               => "danger"
+  :in_place or :excused => "neutral"
+}
+
+pub view Changes(changes: List<Change>) {
+  live columns = [
+    data_table.column("time", "Change", sortable: false),
+    data_table.column("mix", "Cats", sortable: false),
+    data_table.column("you", "You", sortable: false),
+    data_table.column("forecaster", "Forecaster", sortable: false),
+    data_table.column("verdict", "Verdict", sortable: false),
+  ]
+  live rows = List.filled_by(changes.size, index => row_for(changes[index], index))
+  live table = data_table.table(@rows, row => row.time, @columns)
+
+  <section class="changes">
+    <h3>"When the weather turned"</h3>
+    <data_table.Table table={@table} label="Changes in the mix">
+      view cell(row, field) {
+        match field {
+          "time" => <span><b class="numeral">"{row.index + 1}"</b> " {row.time}"</span>
+          "verdict" => <span class="badge {tone(row.verdict)}">{row.verdict.label}</span>
+          else => "{@table.cell_text(row, field)}"
+        }
+      }
+    </data_table.Table>
+    <p class="footnote">
+      "The times are how long each needle took to get nearer the new mix than the old, and it had "
+      "to stay there for a second. Slow is more than 1.5 s behind the forecaster. A change is only "
+      "missed if the forecaster caught it before the next one began. Otherwise you’re excused."
+    </p>
+  </section>
+}
+
+pub view Chases(review: Review) {
+  <section class="chases">
+    <h3>"When it only seemed to"</h3>
+    if review.temptations.all(temptation => temptation.chase is none) {
+      <p>"A steady hand. You didn’t chase a single lucky streak."</p>
+    }
+    <ul>
+      for temptation in review.temptations key temptation.streak.start {
+        chase = temptation.chase else continue
+        forecast = review.round.forecasts[chase.tick].mix
+        <ChaseItem streak={temptation.streak} chase={chase} forecast={forecast}/>
+      }
+    </ul>
+  </section>
+}
+
+view ChaseItem(streak: Streak, chase: Chase, forecast: Percent) {
+  <li>
+    <p>
+      <strong>"{run_text(streak)}, at {time_of_day(streak.start)}."</strong>
+      " The mix held at {streak.spell.mix}% cats, but you swung to {chase.needle}%."
+      " The forecaster was at {forecast}%."
+    </p>
+  </li>
+}
+
+fn run_text(streak: Streak) -> Text {
+  if streak.alike == streak.size { return "{streak.alike} {streak.species.plural} in a row" }
+  "{streak.alike} {streak.species.plural} out of {streak.size}"
+}

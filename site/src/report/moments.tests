@@ -1,0 +1,26 @@
+import test_tabs { css }
+import ../helpers { finish_known_day }
+import ../rules/storm { Spell }
+
+test "each change and each chase is listed with its figures" with test_tabs {
+  set_time_limit(180s)
+  tab = finish_known_day()
+  tab.resize(1280, 800)
+  expect tab.texts(css(".changes tbody tr")) == [
+    "1 9:52 am 75% → 15% 4.8 s 1.1 s Slow",
+    "2 1:00 pm 15% → 80% Not in time 0.5 s Missed",
+    "3 3:22 pm 80% → 20% Already there 1.2 s In place",
+    "4 4:53 pm 20% → 90% 0.3 s 1.4 s Ahead",
+    "5 6:16 pm 90% → 25% 1.4 s 0.7 s Caught",
+  ]
+  expect tab.texts(css(".chases p")) == [
+    "3 dogs in a row, at 9:33 am. The mix held at 75% cats, but you swung to 45%. "
+      + "The forecaster was at 63%.",
+  ]
+}
+
+test "a broken run isn't said to be in a row" {
+  spell = Spell { start: 0, end: 100, mix: 15 }
+  expect run_text(Streak { spell, start: 0, end: 20, species: :cat, alike: 4, size: 7 })
+    == "4 cats out of 7"
+}
