@@ -12,10 +12,12 @@ import ./plot { Plot }
 
 const label_color = "#6b6157"
 const grid_color = "#e4dac4"
+const cursor_color = "#a67c2e"
 const streak_color = "#f5d257"
 const chase_color = "#f8e6a6"
 
-pub fn draw_chart(pen: Pen, review: Review) {
+// `cursor` is the time that the replay is showing.
+pub fn draw_chart(pen: Pen, review: Review, cursor: F64) {
   (width, height) = fit(pen)
   plot = Plot(width, height)
   for temptation in review.temptations { shade_streak(pen, plot, temptation) }
@@ -27,6 +29,12 @@ pub fn draw_chart(pen: Pen, review: Review) {
   draw_truth(pen, plot, review.round.storm)
   draw_trace(pen, plot, review.round.forecast_trace(), forecaster_color, 1.5)
   draw_trace(pen, plot, review.round.needles, player_color, 2.6)
+  draw_cursor(pen, plot, plot.x_of_time(cursor))
+}
+
+fn draw_cursor(pen: Pen, plot: Plot, x: F64) {
+  stroke_shape(pen, cursor_color, 1.5, "M{x} {plot.top - 20.0} V{plot.bottom + 20.0}")
+  fill_circle(pen, cursor_color, x, plot.bottom + 20.0, 3.5)
 }
 
 fn draw_axes(pen: Pen, plot: Plot) {
@@ -80,7 +88,7 @@ fn shade_streak(pen: Pen, plot: Plot, temptation: Temptation) {
 fn shade_lateness(pen: Pen, plot: Plot, change: Change, needles: [Percent]) {
   if change.verdict is not (:slow | :missed) { return }
   shift = change.shift
-  end = if change.player is :followed(tick) { tick } else { shift.end }
+  end = change.lag_end()
   pen.begin_path()
   pen.move_to(plot.x(shift.start), plot.y(shift.to))
   for tick in shift.start..end { pen.line_to(plot.x(tick), plot.y(needles[tick])) }

@@ -13,3 +13,5 @@ pub fn Plot.x_of_time(self, time: F64) -> F64 { @left + (@right - @left) * time 
 pub fn Plot.x(self, tick: Int) -> F64 { @x_of_time(F64(tick)) }
 
 pub fn Plot.y(self, percent: Int) -> F64 { @bottom - (@bottom - @top) * F64(percent) / 100.0 }
+
+pub fn Plot.time_at(self, x: F64) -> F64 { (x - @left) / (@right - @left) * F64(day_ticks) }

@@ -1,5 +1,5 @@
 figure { min-width: 0; margin: 0; }
-canvas { height: clamp(18rem, 46dvh, 26rem); }
+canvas { height: clamp(18rem, 46dvh, 26rem); cursor: col-resize; touch-action: pan-y; }
 
 figcaption {
   display: flex;

@@ -2,7 +2,13 @@
 import browser
 import ../drawing/chart { draw_chart }
 import ../drawing/pen { keep_drawn }
+import ../drawing/plot { Plot }
 import ../rules/review { Review }
+import ./replay
+
+fn seek_to(pointer: PointerEvent) {
+  replay.seek(Plot(pointer.width, pointer.height).time_at(pointer.x))
+}
 
 pub view Chart(review: Review) {
   <figure>
@@ -10,7 +16,11 @@ pub view Chart(review: Review) {
       id="chart"
       role="img"
       aria-label="A chart of the share of cats through the day: yours, the forecaster’s and the true one"
-      on.mount={await keep_drawn(element, () => 0.0, pen => draw_chart(pen, review))}
+      on.pointerdown={seek_to(event)}
+      on.pointermove={if not replay.is_running { seek_to(event) }}
+      on.mount={
+        await keep_drawn(element, () => replay.time, pen => draw_chart(pen, review, replay.time))
+      }
     ></canvas>
     <figcaption>
       <span class="truth">"True share of cats"</span>

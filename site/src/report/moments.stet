@@ -1,11 +1,13 @@
 // The moments that mattered: each change in the mix, and each streak that was chased.
 import fields
+import icons { Icon }
 import extra/data_table
 import ../rules/changes { Change, Response, Shift, Verdict }
 import ../rules/review { Review }
 import ../rules/streaks { Chase, Streak }
-import ../rules/units { Percent }
+import ../rules/units { Percent, Tick }
 import ../wording { tenths, time_of_day }
+import ./replay
 
 data ChangeRow { index: Int, time: Text, mix: Text, you: Text, forecaster: Text, verdict: Verdict }
 ChangeRow is fields.Fields
@@ -43,6 +45,7 @@ pub view Changes(changes: List<Change>) {
     data_table.column("you", "You", sortable: false),
     data_table.column("forecaster", "Forecaster", sortable: false),
     data_table.column("verdict", "Verdict", sortable: false),
+    data_table.actions_column("Replay"),
   ]
   live rows = List.filled_by(changes.size, index => row_for(changes[index], index))
   live table = data_table.table(@rows, row => row.time, @columns)
@@ -54,6 +57,10 @@ pub view Changes(changes: List<Change>) {
         match field {
           "time" => <span><b class="numeral">"{row.index + 1}"</b> " {row.time}"</span>
           "verdict" => <span class="badge {tone(row.verdict)}">{row.verdict.label}</span>
+          "actions" => {
+            change = changes[row.index]
+            <ClipButton what="change" start={change.shift.start} end={change.lag_end()}/>
+          }
           else => "{@table.cell_text(row, field)}"
         }
       }
@@ -89,7 +96,19 @@ view ChaseItem(streak: Streak, chase: Chase, forecast: Percent) {
       " The mix held at {streak.spell.mix}% cats, but you swung to {chase.needle}%."
       " The forecaster was at {forecast}%."
     </p>
+    <ClipButton what="streak" start={streak.start} end={max(streak.end, chase.tick)}/>
   </li>
+}
+
+view ClipButton(what: Str, start: Tick, end: Tick) {
+  <button
+    class="ghost icon small"
+    aria-label="Replay the {what} at {time_of_day(start)}"
+    data-tip="Replay this"
+    on.click={replay.play_clip(start, end)}
+  >
+    <Icon name={icons.circle_play}/>
+  </button>
 }
 
 fn run_text(streak: Streak) -> Text {

@@ -9,6 +9,7 @@ import ../wording { tenths }
 import ./bulletin { headline, outcome, verdict_counts }
 import ./chart_view { Chart }
 import ./moments { Changes, Chases }
+import ./replay_view { Replay }
 
 action copy_link() {
   skip if running
@@ -43,7 +44,10 @@ pub view Report(review: Review) {
       </div>
     </header>
     <Figures review={review}/>
-    <Chart review={review}/>
+    <div id="replay" class="spread">
+      <Chart review={review}/>
+      <Replay round={review.round}/>
+    </div>
     <div class="spread">
       <Changes changes={review.changes}/>
       <Chases review={review}/>

@@ -50,6 +50,11 @@ pub fn Change.new(before: Spell, after: Spell, player: [Percent], forecaster: [P
   Change { shift, player: yours, forecaster: theirs, verdict: verdict_for(yours, theirs) }
 }
 
+// The tick when the player followed the change, or else when the chance to had gone.
+pub fn Change.lag_end(self) -> Tick {
+  if @player is :followed(tick) { tick } else { @shift.end }
+}
+
 // Whether a trace is nearer the new mix than the old for the whole second from `first`.
 spec fn is_over_from(trace: [Percent], shift: Shift, first: Int) -> Bool {
   0 <= first <= trace.size - 10 and every tick in first..first + 10 {
