@@ -74,6 +74,8 @@ pub view Changes(changes: List<Change>) {
 }
 
 pub view Chases(review: Review) {
+  live forecasts = review.round.forecast_trace()
+
   <section class="chases">
     <h3>"When it only seemed to"</h3>
     if review.temptations.all(temptation => temptation.chase is none) {
@@ -82,7 +84,7 @@ pub view Chases(review: Review) {
     <ul>
       for temptation in review.temptations key temptation.streak.start {
         chase = temptation.chase else continue
-        forecast = review.round.forecasts[chase.tick].mix
+        forecast = @forecasts[temptation.streak.peak_in(@forecasts)]
         <ChaseItem streak={temptation.streak} chase={chase} forecast={forecast}/>
       }
     </ul>
@@ -94,7 +96,7 @@ view ChaseItem(streak: Streak, chase: Chase, forecast: Percent) {
     <p>
       <strong>"{run_text(streak)}, at {time_of_day(streak.start)}."</strong>
       " The mix held at {streak.spell.mix}% cats, but you swung to {chase.needle}%."
-      " The forecaster was at {forecast}%."
+      " The forecaster got as far as {forecast}%."
     </p>
     <ClipButton what="streak" start={streak.start} end={max(streak.end, chase.tick)}/>
   </li>

@@ -15,7 +15,7 @@ test "each change and each chase is listed with its figures" with test_tabs {
   ]
   expect tab.texts(css(".chases p")) == [
     "3 dogs in a row, at 9:33 am. The mix held at 75% cats, but you swung to 45%. "
-      + "The forecaster was at 63%.",
+      + "The forecaster got as far as 52%.",
   ]
 }
 

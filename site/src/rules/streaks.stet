@@ -93,11 +93,17 @@ pub fn Streak.chase_in(self, needles: [Percent]) -> Chase? {
   pull_before = @pull_on(needles[@start])
   if pull_before < -least_swing { return none }
 
-  var furthest = @start
+  peak = @peak_in(needles)
+  if @pull_on(needles[peak]) < max(pull_before, 0) + least_swing { return none }
+  Chase { tick: peak, needle: needles[peak] }
+}
+
+// The tick when a needle leaned furthest the streak's way, during it or just after.
+pub fn Streak.peak_in(self, needles: [Percent]) -> Tick {
+  var peak = @start
   for tick in @start..@reach() {
-    if @pull_on(needles[tick]) > @pull_on(needles[furthest]) { furthest = tick }
+    if @pull_on(needles[tick]) > @pull_on(needles[peak]) { peak = tick }
   }
 
-  if @pull_on(needles[furthest]) < max(pull_before, 0) + least_swing { return none }
-  Chase { tick: furthest, needle: needles[furthest] }
+  peak
 }
