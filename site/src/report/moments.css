@@ -12,8 +12,8 @@ li {
   border-top: 1px solid var(--border);
 }
 
-.changes { --background: var(--paper); --card: var(--paper); }
-.footnote { margin-top: 0.6rem; color: var(--muted-foreground); font-size: 0.82rem; }
+.changes :global(:is(tr, th, td)) { background: none; }
+.footnote { max-width: none; margin-top: 0.6rem; color: var(--muted-foreground); font-size: 0.82rem; }
 
 .numeral {
   display: inline-block;

@@ -1,4 +1,4 @@
-section { display: grid; grid-template: minmax(14rem, 1fr) auto auto / minmax(0, 1fr); gap: 0.4rem; }
+section { display: grid; grid-template: minmax(18rem, 1fr) auto auto / minmax(0, 1fr); gap: 0.4rem; }
 .pane { position: relative; overflow: hidden; border: 1px solid #c9b99c; border-radius: 4px; }
 canvas { position: absolute; }
 .transport { display: flex; align-items: center; gap: 0.6rem; }
