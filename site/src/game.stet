@@ -1,5 +1,6 @@
 // The state of the game, from the welcome to the evening's report.
 import router
+import ./bests
 import ./invitation { Invitation }
 import ./needle
 import ./rules/review { Review }
@@ -21,6 +22,7 @@ pub var seed: Seed = 0
 pub var round: Round? = none
 pub var review: Review? = none
 pub var ms_since_dusk = 0
+pub var is_new_best = false
 
 pub live invited_seed: Seed? = if @invitation?.rain == @rain { @invitation?.seed } else { none }
 
@@ -59,10 +61,15 @@ fn play_frame(ms: Size) {
     } else if @ms_since_dusk < clearing_ms {
       @ms_since_dusk += min(ms, ms_per_tick)
     } else {
-      @review = Review(round)
-      @phase = :finished
+      finish(Review(round))
     }
   }
+}
+
+fn finish(take review: Review) {
+  @is_new_best = bests.record(@rain, review.errors.player)
+  @review = review
+  @phase = :finished
 }
 
 // The day moves only when a frame is drawn, so no animal goes by unseen.

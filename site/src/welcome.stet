@@ -1,6 +1,8 @@
 // The card that explains the game and starts it.
+import ./bests { best_in }
 import ./game
 import ./rules/storm { Rain }
+import ./wording { tenths }
 
 table outlook(rain: Rain) -> Str {
   :drizzle    => "Long spells, and big changes."
@@ -27,6 +29,9 @@ pub view Welcome() {
         {outlook(game.rain)}
       }
     </p>
+    if best_in(game.rain) is some(best) {
+      <p class="best badge">"Your best: {tenths(best)} points out"</p>
+    }
     <button class="primary" autofocus on.click={game.start()}>"Start the day"</button>
     <small class="muted">"Move the mouse, drag, or hold ← →. A day takes 72 seconds."</small>
   </section>

@@ -61,7 +61,10 @@ view Figures(review: Review) {
 
   <dl class="figures">
     <div>
-      <dt>"Your average error"</dt>
+      <dt>
+        "Your average error "
+        if game.is_new_best { <span class="badge success">"New best"</span> }
+      </dt>
       <dd class="player">"{tenths(review.errors.player)} points"</dd>
       <dd>"Left at 50%, it would be {tenths(review.errors.idle)}"</dd>
     </div>

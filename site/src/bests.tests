@@ -1,0 +1,31 @@
+import test_tabs { css }
+import ./helpers { finish_known_day, open_small }
+
+with test_tabs
+
+test "a better day replaces the best for its own rain, and a worse one doesn't" {
+  set_time_limit(180s)
+  (before, after, is_better) = each((195, "19.4", true), (120, "12.0", false))
+  earlier = open_small("/")
+  earlier.store(:local, "bests", "\{\"errors\":\{\"downpour\":{before}}}")
+  earlier.close()
+
+  tab = finish_known_day()
+  expect tab.is_visible("New best") == is_better
+  tab.visit("/")
+  expect tab.texts(css(".best")) == ["Your best: {after} points out"]
+  tab.click("Drizzle")
+  expect tab.count(css(".best")) == 0
+}
+
+test "the first day is kept, even over something that can't be read" {
+  set_time_limit(180s)
+  earlier = open_small("/")
+  earlier.store(:local, "bests", "raining")
+  earlier.close()
+
+  tab = finish_known_day()
+  expect not tab.is_visible("New best")
+  tab.reload()
+  expect tab.texts(css(".best")) == ["Your best: 19.4 points out"]
+}
