@@ -6,11 +6,15 @@ import widgets/tooltips
 import ./game
 import ./needle
 import ./report/report { Report }
+import ./sound
 import ./stage { Stage }
 
-type Shortcut = pause
+type Shortcut = pause | sound
 
-const commands = [shortcuts.Command { id: Shortcut.pause, label: "Pause", keys: "p" }]
+const commands = [
+  shortcuts.Command { id: Shortcut.pause, label: "Pause", keys: "p" },
+  shortcuts.Command { id: Shortcut.sound, label: "Sound", keys: "s" },
+]
 
 var listener = shortcuts.Listener()
 
@@ -20,6 +24,7 @@ fn press(event: KeyEvent) {
   shortcut = @listener.press(event, commands) else return
   match shortcut {
     :pause => if game.phase == :paused { game.resume() } else { game.pause() }
+    :sound => sound.toggle()
   }
 }
 
@@ -38,6 +43,16 @@ view Page() {
           <Icon name={icons.pause}/>
         </button>
       }
+      <button
+        class="ghost icon"
+        aria-label="Sound"
+        aria-pressed={sound.is_on}
+        data-tip="Sound"
+        data-tip-keys="S"
+        on.click={sound.toggle()}
+      >
+        <Icon name={if sound.is_on { icons.volume_2 } else { icons.volume_x }}/>
+      </button>
     </header>
     if game.review is some(review) {
       <Report review={review}/>

@@ -7,6 +7,7 @@ import ./rules/review { Review }
 import ./rules/round { Round }
 import ./rules/storm { Rain, Seed, Storm, seed_count }
 import ./rules/units { ms_per_tick }
+import ./sound
 
 // After the day ends, the last animals get this long to land.
 const clearing_ms = 2500
@@ -57,7 +58,10 @@ pub fn leave() {
 fn play_frame(ms: Size) {
   if edit @round is some(round) {
     if not round.is_over() {
+      (cats_before, dogs_before) = (round.cats, round.dogs)
       round.advance(ms, needle.percent)
+      if round.cats > cats_before { sound.call(:cat) }
+      if round.dogs > dogs_before { sound.call(:dog) }
     } else if @ms_since_dusk < clearing_ms {
       @ms_since_dusk += min(ms, ms_per_tick)
     } else {
