@@ -27,6 +27,7 @@ fn response_text(response: Response, shift: Shift) -> Text {
   match response {
     :followed(tick) => "{tenths(tick - shift.start)} s"
     :already_there => "Already there"
+    :drifted_over => "Drifted over"
     :stayed_behind => "Not in time"
   }
 }
@@ -66,8 +67,8 @@ pub view Changes(changes: List<Change>) {
       }
     </data_table.Table>
     <p class="footnote">
-      "The times are how long each needle took to get nearer the new mix than the old, and it had "
-      "to stay there for a second. Slow is more than 1.5 s behind the forecaster. A change is only "
+      "The times are how long each needle took to make a clear move to the new mix’s side, if it "
+      "then stayed a second. Slow is more than 1.5 s behind the forecaster. A change is only "
       "missed if the forecaster caught it before the next one began. Otherwise you’re excused."
     </p>
   </section>

@@ -11,9 +11,10 @@ const grace_ticks = 15
 // The mix goes from `from` to `to` at `start`. The next change, or the end of the day, is at `end`.
 pub data Shift { start: Tick, end: Tick, from: Percent, to: Percent }
 
-// A needle has followed a change once it has been nearer the new mix than the old for a second.
-// One that was there from the first tick wasn't reacting to anything.
-pub type Response = followed(tick: Tick) | already_there | stayed_behind
+// A needle has followed a change once it has spent a second nearer the new mix than the old, having
+// moved at least a quarter as far as the mix did. One that was there from the first tick, or only
+// drifted over from near halfway, wasn't reacting to anything.
+pub type Response = followed(tick: Tick) | already_there | drifted_over | stayed_behind
 
 pub table Verdict | label: Str {
   ahead           | "Ahead"
@@ -67,8 +68,21 @@ pub spec fn arrives(trace: [Percent], shift: Shift) -> Bool {
   any first in shift.start..=shift.end - 10 { is_over_from(trace, shift, first) }
 }
 
+// Whether, for that second, it has come a quarter of the shift from where the change found it.
+spec fn has_moved_by(trace: [Percent], shift: Shift, first: Int) -> Bool {
+  shift.start <= first <= trace.size - 10 and every tick in first..first + 10 {
+    if shift.to > shift.from {
+      4 * (trace[tick] - trace[shift.start]) >= shift.to - shift.from
+    } else {
+      4 * (trace[shift.start] - trace[tick]) >= shift.from - shift.to
+    }
+  }
+}
+
 pub spec fn detects(trace: [Percent], shift: Shift) -> Bool {
-  arrives(trace, shift) and not is_over_from(trace, shift, shift.start)
+  not is_over_from(trace, shift, shift.start) and any first in shift.start..=shift.end - 10 {
+    is_over_from(trace, shift, first) and has_moved_by(trace, shift, first)
+  }
 }
 
 fn response_of(trace: [Percent], shift: Shift) -> Response {
@@ -76,13 +90,24 @@ fn response_of(trace: [Percent], shift: Shift) -> Response {
   claim (result is :stayed_behind) == not arrives(trace, shift)
   claim (result is :followed(_)) == detects(trace, shift)
 
+  var has_arrived = false
   for first in shift.start..=shift.end - hold_ticks {
-    if trace[first..first + hold_ticks].all(needle => shift.favors_new(needle)) {
-      return if first == shift.start { :already_there } else { :followed(first) }
+    second = trace[first..first + hold_ticks]
+    if not second.all(needle => shift.favors_new(needle)) { continue }
+    if first == shift.start { return :already_there }
+    if second.all(needle => shift.is_real_move(trace[shift.start], needle)) {
+      return :followed(first)
     }
+
+    has_arrived = true
   }
 
-  :stayed_behind
+  if has_arrived { :drifted_over } else { :stayed_behind }
+}
+
+fn Shift.is_real_move(self, before: Percent, after: Percent) -> Bool {
+  progress = if @to > @from { after - before } else { before - after }
+  4 * progress >= (@to - @from).abs()
 }
 
 fn Shift.favors_new(self, needle: Percent) -> Bool { (needle - @to).abs() < (needle - @from).abs() }
@@ -93,7 +118,7 @@ fn verdict_for(player: Response, forecaster: Response) -> Verdict {
     (:followed(yours), :followed(theirs)) if yours > theirs + grace_ticks => :slow
     (:followed(_), :stayed_behind) => :ahead
     (:followed(_), _) => :caught
-    (:already_there, _) => :in_place
+    (:already_there | :drifted_over, _) => :in_place
     (:stayed_behind, :followed(_)) => :missed
     (:stayed_behind, _) => :excused
   }

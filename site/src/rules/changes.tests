@@ -32,8 +32,15 @@ test "a forecaster that was already there has detected nothing" {
   expect judged([(0, 80), (180, 20)], [(0, 20)]).verdict == :caught
 }
 
+test "nor has one that was sitting on the fence, until it really moves" {
+  expect judged([(0, 80)], [(0, 51), (105, 37)]).verdict == :excused
+  change = judged([(0, 80)], [(0, 51), (105, 49), (150, 36)])
+  expect change.verdict == :missed and change.forecaster == :followed(150)
+}
+
 test "a player who was already there is neither praised nor blamed" {
   expect judged([(0, 45)], [(0, 80), (120, 20)]).verdict == :in_place
+  expect judged([(0, 52), (130, 45)], [(0, 80), (120, 20)]).verdict == :in_place
 }
 
 test "a wobble isn't a reaction" {
