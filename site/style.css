@@ -47,6 +47,8 @@ canvas { display: block; width: 100%; height: 100%; }
 
 .paper {
   --muted: #ebe1cb;
+  --secondary: #ebe1cb;
+  --accent: #ebe1cb;
   --border: #dbd0b8;
   border-radius: 6px;
   background: var(--paper);
@@ -55,4 +57,4 @@ canvas { display: block; width: 100%; height: 100%; }
 }
 
 /* The blur keeps a pause from being used to count the sky at leisure. */
-dialog::backdrop { backdrop-filter: blur(28px) grayscale(1); }
+dialog::backdrop { backdrop-filter: blur(28px) grayscale(1); background: rgb(44 34 72 / 0.6); }

@@ -23,6 +23,7 @@ fn paint(canvas: HTMLCanvasElement) {
   is_still = Window.matches_media("(prefers-reduced-motion: reduce)")
   loop {
     now = await Window.next_frame()
+    if game.phase == :paused { continue }
     draw(pen, if is_still { 0.0 } else { now })
   }
 }

@@ -7,7 +7,7 @@
   grid-auto-rows: max-content;
   justify-items: center;
   gap: 0.7rem;
-  width: min(27rem, 100% - 2.25rem);
+  width: min(29rem, 100% - 2.25rem);
   max-height: 88%;
   overflow: auto;
   padding: clamp(1rem, 3vw, 1.5rem);
