@@ -15,12 +15,16 @@ const inks: List<(Text, TestColor)> = [
   ("dog", TestColor { r: 63, g: 116, b: 201 }),
 ]
 
-// Names the color that a point of the chart is nearest to, as it looks over the paper.
-fn ink_at(tab: BrowserTab, time: F64, percent: F64) -> Text {
+fn pixel_at(tab: BrowserTab, time: F64, percent: F64) -> TestColor {
   box = tab.bounding_box(css("#chart"))
   x = 40.0 + (box.width - 48.0) * time / 720.0
   y = 46.0 + (box.height - 84.0) * (100.0 - percent) / 100.0
-  (seen, paper) = (tab.color_at(css("#chart"), x, y), inks[0].1)
+  tab.color_at(css("#chart"), x, y)
+}
+
+// Names the color that a point of the chart is nearest to, as it looks over the paper.
+fn ink_at(tab: BrowserTab, time: F64, percent: F64) -> Text {
+  (seen, paper) = (pixel_at(tab, time, percent), inks[0].1)
   nearest = inks.min_by(((_, ink)) => {
     [(seen.r, paper.r, ink.r), (seen.g, paper.g, ink.g), (seen.b, paper.b, ink.b)].sum(
       ((over, under, wanted)) => ((over * seen.a + under * (255 - seen.a)) / 255 - wanted).abs()
@@ -44,6 +48,14 @@ test "the chart draws each line and mark where the day put it" {
   // The slow change is shaded until the player followed it, and the one that was caught isn't.
   expect [150.0, 170.0].map(time => ink_at(tab, time, 68.0)) == ["late", "paper"]
   expect ink_at(tab, 619.0, 29.0) == "paper"
+
+  // The numbers above the slow change and the missed one are red, and the rest are black.
+  badges = [112.0, 300.0, 442.0, 533.0, 616.0].map(time => ink_at(tab, time - 5.5, 112.3))
+  expect badges == ["player", "player", "truth", "truth", "truth"]
+
+  // Before any animal has fallen, the forecaster's range is from 14% to 86%.
+  is_shaded = [12.0, 16.0, 84.0, 88.0].map(percent => pixel_at(tab, 2.0, percent).a > 0)
+  expect is_shaded == [false, true, true, false]
 
   // Only the streak that was chased has a column.
   expect [95.0, 430.0].map(time => ink_at(tab, time, 97.0)) == ["chased", "paper"]
