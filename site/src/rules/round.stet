@@ -54,7 +54,12 @@ pub fn Round.is_over(self) -> Bool {
 }
 
 // Where the forecaster's needle was at each tick.
-pub fn Round.forecast_trace(self) -> List<Percent> { @forecasts.map(forecast => forecast.mix) }
+pub fn Round.forecast_trace(self) -> List<Percent> {
+  claim result.size == @forecasts.size
+  claim every tick in 0..result.size { result[tick] == @forecasts[tick].mix }
+
+  @forecasts.map(forecast => forecast.mix)
+}
 
 // Plays one frame, which came `ms` after the last, with the player's needle where it is now.
 pub fn Round.advance(edit self, ms: Size, needle: Percent) {
