@@ -31,12 +31,36 @@ pub type Change {
   pub readonly forecaster: Response,
   pub readonly verdict: Verdict,
 }
+  // A change gets the one verdict that README.md's table gives it.
+  claim every verdict: Verdict {
+    (@verdict == verdict) == is_earned(verdict, @player, @forecaster)
+  }
+
+// The table in README.md, row by row.
+spec fn is_earned(verdict: Verdict, player: Response, forecaster: Response) -> Bool {
+  match verdict {
+    :ahead => player is :followed(yours)
+      and (forecaster == :stayed_behind or (forecaster is :followed(theirs) and yours < theirs))
+    :caught => player is :followed(yours)
+      and (is_in_place(forecaster)
+        or (forecaster is :followed(theirs) and 0 <= yours - theirs <= 15))
+    :slow => player is :followed(yours) and forecaster is :followed(theirs) and yours - theirs > 15
+    :missed => player == :stayed_behind and forecaster is :followed(_)
+    :in_place => is_in_place(player)
+    :excused => player == :stayed_behind and forecaster is not :followed(_)
+  }
+}
+
+spec fn is_in_place(response: Response) -> Bool { response is :already_there | :drifted_over }
 
 // Judges the change from one spell to the next, given the whole day's trace of each needle.
 pub fn Change.new(before: Spell, after: Spell, player: [Percent], forecaster: [Percent]) -> Change {
   require player.size == day_ticks and forecaster.size == day_ticks
   claim result.shift
     == Shift { start: after.start, end: after.end, from: before.mix, to: after.mix }
+
+  claim describes(result.player, player, result.shift)
+  claim describes(result.forecaster, forecaster, result.shift)
 
   // A change is missed just when the forecaster detected it in time, and the player never got
   // there.
@@ -45,6 +69,9 @@ pub fn Change.new(before: Spell, after: Spell, player: [Percent], forecaster: [P
 
   // Nobody is blamed for a change if their needle did just what the forecaster's did.
   claim if player == forecaster { result.verdict != :missed and result.verdict != :slow }
+
+  // Nor for one that the forecaster couldn't make out either.
+  claim if result.verdict is :slow | :missed { detects(forecaster, result.shift) }
 
   shift = Shift { start: after.start, end: after.end, from: before.mix, to: after.mix }
   (yours, theirs) = (response_of(player, shift), response_of(forecaster, shift))
@@ -85,10 +112,26 @@ pub spec fn detects(trace: [Percent], shift: Shift) -> Bool {
   }
 }
 
+// Whether a response is what the trace did. A reaction is timed from the first second that counts.
+pub spec fn describes(response: Response, trace: [Percent], shift: Shift) -> Bool {
+  was_there = is_over_from(trace, shift, shift.start)
+  match response {
+    :followed(tick) => not was_there
+      and shift.start < tick <= shift.end - 10
+      and every first in shift.start..=tick {
+        (is_over_from(trace, shift, first) and has_moved_by(trace, shift, first)) == (first == tick)
+      }
+    :already_there => arrives(trace, shift) and was_there
+    :drifted_over => arrives(trace, shift) and not was_there and not detects(trace, shift)
+    :stayed_behind => not arrives(trace, shift)
+  }
+}
+
 fn response_of(trace: [Percent], shift: Shift) -> Response {
   require trace.size == day_ticks
   claim (result is :stayed_behind) == not arrives(trace, shift)
   claim (result is :followed(_)) == detects(trace, shift)
+  claim describes(result, trace, shift)
 
   var has_arrived = false
   for first in shift.start..=shift.end - hold_ticks {

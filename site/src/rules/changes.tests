@@ -51,3 +51,29 @@ test "a wobble isn't a reaction" {
 test "exactly halfway isn't over" {
   expect judged([(0, 80), (110, 50)], [(0, 80), (120, 49)]).verdict == :missed
 }
+
+test "each kind of reaction meets each kind of the forecaster's as README.md's table says" {
+  traces: List<List<(Int, Int)>> = [
+    [(0, 80), (150, 20)],
+    [(0, 20)],
+    [(0, 52), (105, 45)],
+    [(0, 80)],
+  ]
+  expect traces.map(trace => judged(trace, trace).player)
+    == [:followed(150), :already_there, :drifted_over, :stayed_behind]
+
+  // Each row is for one of the player's traces, and each column for one of the forecaster's.
+  expect traces.map(player => traces.map(forecaster => judged(player, forecaster).verdict.label))
+    == [
+      ["Caught", "Caught", "Caught", "Ahead"],
+      ["In place", "In place", "In place", "In place"],
+      ["In place", "In place", "In place", "In place"],
+      ["Missed", "Excused", "Excused", "Excused"],
+    ]
+}
+
+test "a needle that leaves the new side within the first second wasn't already there" {
+  expect judged([(0, 45), (110, 80)], [(0, 80)]).player == :already_there
+  expect judged([(0, 45), (109, 80)], [(0, 80)]).player == :stayed_behind
+  expect judged([(0, 45), (109, 80), (150, 30)], [(0, 80)]).player == :followed(150)
+}

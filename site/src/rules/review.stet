@@ -1,5 +1,5 @@
 // Looks back over a finished day.
-import ./changes { Change, Shift, arrives, detects }
+import ./changes { Change, Shift, arrives, describes, detects }
 import ./round { Round }
 import ./storm { Storm }
 import ./streaks { Chase, Streak, find_streaks }
@@ -28,6 +28,9 @@ pub type Review {
   // Every change in the mix is judged, once.
   claim @changes.size == @round.storm.spells.size - 1
   claim every i in 0..@changes.size { @changes[i].shift == shift_after(@round.storm, i) }
+  // Each reaction is that of its own needle on this day.
+  claim every change in @changes { describes(change.player, @round.needles, change.shift) }
+  claim every change in @changes { describes(change.forecaster, @round.forecast_trace(), change.shift) }
   // A change is marked as missed just when the forecaster detected it before the next one began,
   // and the player's needle didn't get there in that time.
   claim every change in @changes {
