@@ -32,10 +32,10 @@ fn draw(pen: Pen, sample_ms: F64) {
   needles = [Needle { percent: F64(needle.percent), color: player_color }]
   if game.round is some(round) {
     ms = F64(round.elapsed_ms + game.ms_since_dusk)
-    draw_scene(pen, round.storm, ms / F64(ms_per_tick), needles)
+    draw_scene(pen, round.storm.animals, ms / F64(ms_per_tick), needles)
   } else {
     ms = (sample_head_start_ms + sample_ms).floor_mod(sample_length_ms)
-    draw_scene(pen, @sample_storm, ms / F64(ms_per_tick), needles)
+    draw_scene(pen, @sample_storm.animals, ms / F64(ms_per_tick), needles)
   }
 }
 

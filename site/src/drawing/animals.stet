@@ -16,6 +16,8 @@ const dog_patches: List<Text> = ["#3f74c9", "#2f5aa8", "#4f8fe0"]
 data Figure { look: Int, wave: F64, is_falling: Bool }
 
 pub fn draw_animal(pen: Pen, species: Species, tick: Int, pose: Pose, age: F64) {
+  claim (draw_cat called) == (species == :cat) and (draw_dog called) == (species == :dog)
+
   wave = (age * 11.0 + F64(tick)).sin()
   figure = Figure { look: tick % 3, wave, is_falling: pose.motion == :falling }
   placed(pen, pose.x, pose.y, () => {

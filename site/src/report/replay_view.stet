@@ -25,7 +25,7 @@ fn draw(pen: Pen, round: Round) {
     Needle { percent: F64(reading.percent), color: reading.color }
   })
 
-  draw_scene(pen, round.storm, replay.time, needles)
+  draw_scene(pen, round.storm.animals, replay.time, needles)
 }
 
 pub view Replay(round: Round) {

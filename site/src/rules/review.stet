@@ -30,7 +30,9 @@ pub type Review {
   claim every i in 0..@changes.size { @changes[i].shift == shift_after(@round.storm, i) }
   // Each reaction is that of its own needle on this day.
   claim every change in @changes { describes(change.player, @round.needles, change.shift) }
-  claim every change in @changes { describes(change.forecaster, @round.forecast_trace(), change.shift) }
+  claim every change in @changes {
+    describes(change.forecaster, @round.forecast_trace(), change.shift)
+  }
   // A change is marked as missed just when the forecaster detected it before the next one began,
   // and the player's needle didn't get there in that time.
   claim every change in @changes {
