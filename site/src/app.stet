@@ -6,8 +6,14 @@ import widgets/tooltips
 import ./game
 import ./needle
 import ./report/report { Report }
+import ./rules/review { Review }
+import ./rules/storm { Storm }
 import ./sound
 import ./stage { Stage }
+
+// A change comes without warning. Nothing reads the true mix but the review, which needs a finished
+// day, and the report, which needs a review.
+claim never uses Storm.spells except [Review.new, Report]
 
 type Shortcut = pause | sound
 

@@ -126,7 +126,7 @@ fn shade_doubt(pen: Pen, plot: Plot, round: Round) {
 
 fn draw_truth(pen: Pen, plot: Plot, storm: Storm) {
   pen.begin_path()
-  for spell in storm.spells {
+  for spell in storm.spells() {
     pen.line_to(plot.x(spell.start), plot.y(spell.mix))
     pen.line_to(plot.x(spell.end), plot.y(spell.mix))
   }

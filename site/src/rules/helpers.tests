@@ -18,7 +18,7 @@ pub fn storm_of(mixes: [(Int, Int)], letters: Str) -> Storm {
     Spell { start: mixes[i].0, end: mixes.get(i + 1)?.0 else day_ticks, mix: mixes[i].1 }
   })
 
-  Storm { spells, animals: letters.pad_end(day_ticks).bytes.map(animal_for) }
+  Storm.from_parts(spells, letters.pad_end(day_ticks).bytes.map(animal_for))
 }
 
 table animal_for(letter: u8) -> Species? {

@@ -26,7 +26,7 @@ pub type Review {
   pub readonly errors: Errors,
 }
   // Every change in the mix is judged, once.
-  claim @changes.size == @round.storm.spells.size - 1
+  claim @changes.size == @round.storm.spells().size - 1
   claim every i in 0..@changes.size { @changes[i].shift == shift_after(@round.storm, i) }
   // Each reaction is that of its own needle on this day.
   claim every change in @changes { describes(change.player, @round.needles, change.shift) }
@@ -41,9 +41,9 @@ pub type Review {
 
 // A storm's spells have no gaps, so the end of the new spell is the start of the next change.
 spec fn shift_after(storm: Storm, index: Int) -> Shift {
-  require 0 <= index < storm.spells.size - 1
+  require 0 <= index < storm.spells().size - 1
 
-  (before, after) = (storm.spells[index], storm.spells[index + 1])
+  (before, after) = (storm.spells()[index], storm.spells()[index + 1])
   Shift { start: after.start, end: after.end, from: before.mix, to: after.mix }
 }
 
@@ -55,7 +55,7 @@ pub fn Review.new(take round: Round) -> Review {
   require round.is_over()
   claim identical(result.round, old round)
 
-  spells = round.storm.spells
+  spells = round.storm.spells()
   forecasts = round.forecast_trace()
   changes =
     List.filled_by(spells.size - 1, i => Change(spells[i], spells[i + 1], round.needles, forecasts))

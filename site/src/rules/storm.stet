@@ -24,7 +24,7 @@ pub table Rain | label: Str   | gap: Span                  | spell: Span        
 pub data Spell { start: Tick, end: Tick, mix: Percent } where start < end
 
 // `animals` has an entry for each tick: the animal that is first wholly in view then, if any.
-pub data Storm { spells: List<Spell>, animals: List<Species?> }
+pub type Storm { spells: List<Spell>, pub readonly animals: List<Species?> }
   where animals.size == day_ticks and covers(spells, day_ticks)
 
 // Whether the spells run from the morning to `end` with no gap or overlap, and each brings a new
@@ -43,9 +43,18 @@ pub fn Storm.new(rain: Rain, seed: Seed) -> Storm {
   Storm { spells, animals }
 }
 
+// A storm that's made by hand.
+pub fn Storm.from_parts(take spells: List<Spell>, take animals: List<Species?>) -> Storm {
+  Storm { spells, animals }
+}
+
+// The spells are the game's secret. Read them only through this, so that app.stet's claim can say
+// who does.
+pub fn Storm.spells(self) -> [Spell] { @spells }
+
 // The true share of cats at a tick. The last spell's mix stands once the day is over.
 pub fn Storm.mix_at(self, tick: Int) -> Percent {
-  spell = @spells.last_where(spell => spell.start <= tick) else panic("the day hasn't begun")
+  spell = @spells().last_where(spell => spell.start <= tick) else panic("the day hasn't begun")
   spell.mix
 }
 

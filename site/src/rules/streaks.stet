@@ -27,7 +27,7 @@ pub data Chase { tick: Tick, needle: Percent }
 // The day's streaks, in order. Of any that are too close to tell apart, the most surprising is
 // kept.
 pub fn find_streaks(storm: Storm) -> List<Streak> {
-  var candidates = storm.spells.flat_map(spell => lopsided_runs(storm, spell))
+  var candidates = storm.spells().flat_map(spell => lopsided_runs(storm, spell))
   candidates.sort_with((one, other) => one.surprise() > other.surprise())
   var streaks = List<Streak>()
   for candidate in candidates {

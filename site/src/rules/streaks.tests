@@ -11,7 +11,7 @@ fn chase_by(moves: [(Int, Int)]) -> Chase? {
 test "six cats in a row are a streak in an even mix" {
   storm = storm_of([(0, 50)], six_cats)
   expect find_streaks(storm)
-    == [Streak { spell: storm.spells[0], start: 100, end: 106, species: :cat, alike: 6, size: 6 }]
+    == [Streak { spell: storm.spells()[0], start: 100, end: 106, species: :cat, alike: 6, size: 6 }]
 }
 
 test "they're no streak if the mix really was mostly cats" {
