@@ -2,7 +2,7 @@
 import ./changes { Change, Shift, arrives, describes, detects }
 import ./round { Round }
 import ./storm { Storm }
-import ./streaks { Chase, Streak, find_streaks }
+import ./streaks { Chase, Streak, find_streaks, was_chased }
 import ./units { Percent, day_ticks }
 
 pub data Temptation { streak: Streak, chase: Chase? }
@@ -25,6 +25,8 @@ pub type Review {
   pub readonly temptations: List<Temptation>,
   pub readonly errors: Errors,
 }
+  // There's no review until the day is over, so it can't give the mix away.
+  claim @round.needles.size == day_ticks
   // Every change in the mix is judged, once.
   claim @changes.size == @round.storm.spells().size - 1
   claim every i in 0..@changes.size { @changes[i].shift == shift_after(@round.storm, i) }
@@ -37,6 +39,13 @@ pub type Review {
   // and the player's needle didn't get there in that time.
   claim every change in @changes {
     (change.verdict == :missed) == was_missed(@round, change.shift)
+  }
+  // Each error is that of its own needle.
+  claim is_error_of(@errors.player, @round.storm, @round.needles)
+  claim is_error_of(@errors.forecaster, @round.storm, @round.forecast_trace())
+  // A streak is marked as chased just when the player's own needle chased it.
+  claim every temptation in @temptations {
+    (temptation.chase is not none) == was_chased(temptation.streak, @round.needles)
   }
 
 // A storm's spells have no gaps, so the end of the new spell is the start of the next change.
@@ -71,7 +80,18 @@ pub fn Review.new(take round: Round) -> Review {
   Review { round, changes, temptations, errors }
 }
 
+// Whether `error` is a trace's average distance from the truth, to the nearest tenth of a point.
+spec fn is_error_of(error: Int, storm: Storm, trace: [Percent]) -> Bool {
+  require trace.size == day_ticks
+
+  distance = range_list(0, day_ticks).sum(tick => (trace[tick] - storm.mix_at(tick)).abs())
+  2 * (error * day_ticks - 10 * distance).abs() <= day_ticks
+}
+
 fn average_error(storm: Storm, trace: [Percent]) -> Int {
+  require trace.size == day_ticks
+  claim is_error_of(result, storm, trace)
+
   var total = 0
   for tick, needle in trace { total += (needle - storm.mix_at(tick)).abs() }
   (total * 10 + day_ticks / 2) / day_ticks

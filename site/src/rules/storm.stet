@@ -54,6 +54,10 @@ pub fn Storm.spells(self) -> [Spell] { @spells }
 
 // The true share of cats at a tick. The last spell's mix stands once the day is over.
 pub fn Storm.mix_at(self, tick: Int) -> Percent {
+  claim every spell in @spells {
+    if spell.start <= tick < spell.end { result == spell.mix }
+  }
+
   spell = @spells().last_where(spell => spell.start <= tick) else panic("the day hasn't begun")
   spell.mix
 }

@@ -1,6 +1,6 @@
 // Finds the runs of luck in a steady mix, and sees whether the player chased them.
 import ./storm { Spell, Storm }
-import ./units { Percent, Species, Tick, ticks_per_second }
+import ./units { Percent, Species, Tick, day_ticks, ticks_per_second }
 
 // A streak is a short run of animals that has at least three of one species.
 const fewest_alike = 3
@@ -82,11 +82,49 @@ fn Streak.pull_on(self, needle: Percent) -> Int {
   if @species == :cat { needle - @spell.mix } else { @spell.mix - needle }
 }
 
+// The share that a needle or a mix gives to the streak's species.
+spec fn share_of(streak: Streak, cats: Int) -> Int {
+  if streak.species == :cat { cats } else { 100 - cats }
+}
+
+// Whether a tick is during a streak or the next two seconds, with the mix still the same.
+spec fn is_in_wake(streak: Streak, tick: Int) -> Bool {
+  streak.start <= tick < streak.end + 20 and tick < streak.spell.end
+}
+
+// A chase, as README.md defines it.
+pub spec fn was_chased(streak: Streak, needles: [Percent]) -> Bool {
+  require needles.size == day_ticks
+
+  (truth, began) = (share_of(streak, streak.spell.mix), share_of(streak, needles[streak.start]))
+  began >= truth - 15 and any tick in 0..day_ticks {
+    is_in_wake(streak, tick) and share_of(streak, needles[tick]) >= max(truth, began) + 15
+  }
+}
+
+spec fn is_peak(streak: Streak, needles: [Percent], peak: Int) -> Bool {
+  require needles.size == day_ticks
+
+  is_in_wake(streak, peak) and every tick in 0..day_ticks {
+    if is_in_wake(streak, tick) {
+      share_of(streak, needles[tick]) <= share_of(streak, needles[peak])
+    }
+  }
+}
+
 // A streak was chased if the needle swung its way, well past both the truth and where it had been.
 pub fn Streak.chase_in(self, needles: [Percent]) -> Chase? {
+  require needles.size == day_ticks
+
   // Nobody is said to have chased luck when the mix had really changed, or when they were right.
   claim if result is some(chase) {
     @spell.start <= chase.tick < @spell.end and (needles[chase.tick] - @spell.mix).abs() >= 15
+  }
+
+  // Every chase is noticed, and nothing else is called one.
+  claim (result is not none) == was_chased(self, needles)
+  claim if result is some(chase) {
+    is_peak(self, needles, chase.tick) and chase.needle == needles[chase.tick]
   }
 
   // A needle that starts well short of the truth is catching up with it, even if it overshoots.
@@ -100,6 +138,9 @@ pub fn Streak.chase_in(self, needles: [Percent]) -> Chase? {
 
 // The tick when a needle leaned furthest the streak's way, during it or just after.
 pub fn Streak.peak_in(self, needles: [Percent]) -> Tick {
+  require needles.size == day_ticks
+  claim is_peak(self, needles, result)
+
   var peak = @start
   for tick in @start..@reach() {
     if @pull_on(needles[tick]) > @pull_on(needles[peak]) { peak = tick }
