@@ -1,3 +1,5 @@
+import ./storm { Storm }
+
 fn forecast_after(animals: [Species]) -> Forecast {
   var forecaster = Forecaster()
   for animal in animals { forecaster = forecaster.after(animal) }
@@ -10,29 +12,40 @@ fn spelled(letters: Str) -> List<Species> {
 }
 
 // The same model, worked out from the whole history with no running beliefs. It adds up over each
-// place where the latest change might have come.
-fn slow_mean(animals: [Species]) -> F64 {
+// place where the latest change might have come, and gives the chance of each mix from 0% to 100%.
+fn slow_beliefs(animals: [Species]) -> List<F64> {
   var evidence: List<F64> = [1.0]  // The chance of the first n animals, for each n.
-  var mean = 50.0
+  var beliefs = List.filled_by(101, mix => if 5 <= mix <= 95 { 1.0 / 91.0 } else { 0.0 })
   for end in 1..=animals.size {
-    var total = 0.0, weighted = 0.0
+    var chances = List.filled(101, 0.0)
     for start in 0..end {
       cats = animals[start..end].count(animal => animal == :cat)
       began_here = evidence[start] * (if start == 0 { 1.0 } else { 0.02 })
       for mix in 5..=95 {
         share = F64(mix) / 100.0
         fit = share.powi(cats) * (1.0 - share).powi(end - start - cats)
-        chance = began_here * 0.98.powi(end - start - 1) * fit / 91.0
-        total += chance
-        weighted += chance * F64(mix)
+        chances[mix] += began_here * 0.98.powi(end - start - 1) * fit / 91.0
       }
     }
 
+    total = chances.sum()
     evidence.push(total)
-    mean = weighted / total
+    beliefs = chances.map(chance => chance / total)
   }
 
-  mean
+  beliefs
+}
+
+fn expect_agreement(animals: [Species]) {
+  (forecast, beliefs) = (forecast_after(animals), slow_beliefs(animals))
+  mean = List.filled_by(101, mix => F64(mix) * beliefs[mix]).sum()
+  expect F64(forecast.mix).is_near(mean, 0.5001)
+
+  // The range leaves out as much as it can on each side, up to a tenth. After one cat, exactly a
+  // tenth is at 30% or less, so this allows for rounding.
+  (under, over) = (0.1 - 1e-12, 0.1 + 1e-12)
+  expect beliefs[..forecast.low].sum() < over and beliefs[..forecast.low + 1].sum() > under
+  expect beliefs[forecast.high + 1..].sum() < over and beliefs[forecast.high..].sum() > under
 }
 
 test "it starts with an open mind" {
@@ -61,6 +74,9 @@ test "a very long run of cats doesn't close its mind" {
   expect forecast_after(spelled("c".repeat(720) + "d".repeat(6))).mix < 25
 }
 
-test "it agrees with a slow model" (animals: List<Species>) {
-  expect F64(forecast_after(animals).mix).is_near(slow_mean(animals), 0.5001)
+test "it agrees with a slow model" (animals: List<Species>) { expect_agreement(animals) }
+
+test "it still agrees after a whole day of the heaviest rain" {
+  set_time_limit(120s)
+  expect_agreement(Storm(:cloudburst, 4).animals.filter_map(animal => animal))
 }

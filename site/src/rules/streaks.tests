@@ -59,3 +59,52 @@ test "a streak's figures are those of the animals that fell" (rain: Rain, seed: 
     free_from = streak.reach()
   }
 }
+
+// Every run that README.md's definition allows, worked out in whole numbers. Each comes with the
+// square of its distance from the mix, in standard deviations.
+fn slow_streaks(storm: Storm) -> List<(Streak, F64)> {
+  var found = List<(Streak, F64)>()
+  for spell in storm.spells() {
+    ticks = List
+      .filled_by(spell.end - spell.start, i => spell.start + i)
+      .filter(tick => storm.animals[tick] is not none)
+    for (species, share) in [(Species.cat, Int(spell.mix)), (Species.dog, 100 - spell.mix)] {
+      for size in 1..=12 {
+        for first in 0..=ticks.size - size {
+          run = ticks[first..first + size]
+          (start, last) = (run[0], run[size - 1])
+          if storm.animals[start] != species or storm.animals[last] != species { continue }
+          alike = run.count(tick => storm.animals[tick] == species)
+          (excess, variance) = (100 * alike - size * share, size * share * (100 - share))
+          if alike < 3 or excess < 20 * size or 100 * excess * excess < 289 * variance { continue }
+          streak = Streak { spell, start, end: last + 1, species, alike, size }
+          found.push((streak, F64(excess * excess) / F64(variance)))
+        }
+      }
+    }
+  }
+
+  found
+}
+
+fn are_close(one: Streak, other: Streak) -> Bool {
+  one.spell == other.spell and one.start < other.end + 20 and other.start < one.end + 20
+}
+
+test "the streaks agree with a slow model, and of close ones the most surprising is kept" (
+  rain: Rain,
+  seed: Seed,
+) {
+  storm = Storm(rain, seed)
+  possible = slow_streaks(storm)
+  expect Set.of(storm.spells().flat_map(spell => lopsided_runs(storm, spell)))
+    == Set.of(possible.map(run => run.0))
+
+  streaks = find_streaks(storm)
+  kept = possible.filter(run => streaks.has(run.0))
+  expect kept.size == streaks.size
+  expect streaks.all(streak => streaks.count(other => are_close(streak, other)) == 1)
+  for (run, surprise) in possible {
+    expect kept.any(rival => are_close(run, rival.0) and rival.1 >= surprise)
+  }
+}
