@@ -7,6 +7,7 @@ import ./game
 import ./needle
 import ./report/report { Report }
 import ./rules/review { Review }
+import ./rules/round { Round }
 import ./rules/storm { Storm }
 import ./sound
 import ./stage { Stage }
@@ -14,6 +15,10 @@ import ./stage { Stage }
 // A change comes without warning. Nothing reads the true mix but the review, which needs a finished
 // day, and the report, which needs a review.
 claim never uses Storm.spells except [Review.new, Report]
+
+// Nothing else moves the day on or makes an animal's sound, so `play_step`'s claims cover them all.
+claim never uses Round.advance except [game.play_step]
+claim never uses sound.call except [game.play_step]
 
 type Shortcut = pause | sound
 

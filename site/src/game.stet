@@ -6,7 +6,7 @@ import ./needle
 import ./rules/review { Review }
 import ./rules/round { Round }
 import ./rules/storm { Rain, Seed, Storm, seed_count }
-import ./rules/units { ms_per_tick }
+import ./rules/units { Percent, Species, ms_per_tick }
 import ./sound
 
 // After the day ends, the last animals get this long to land.
@@ -58,16 +58,24 @@ pub fn leave() {
 fn play_frame(ms: Size) {
   if edit @round is some(round) {
     if not round.is_over() {
-      (cats_before, dogs_before) = (round.cats, round.dogs)
-      round.advance(ms, needle.percent)
-      if round.cats > cats_before { sound.call(:cat) }
-      if round.dogs > dogs_before { sound.call(:dog) }
+      play_step(edit round, ms, needle.percent)
     } else if @ms_since_dusk < clearing_ms {
       @ms_since_dusk += min(ms, ms_per_tick)
     } else {
       finish(Review(round))
     }
   }
+}
+
+fn play_step(edit round: Round, ms: Size, percent: Percent) {
+  // There's a mew for each cat that's counted and a woof for each dog, and no other.
+  claim sound.call(Species.cat).calls.size == round.cats - old round.cats
+  claim sound.call(Species.dog).calls.size == round.dogs - old round.dogs
+
+  (cats_before, dogs_before) = (round.cats, round.dogs)
+  round.advance(ms, percent)
+  if round.cats > cats_before { sound.call(:cat) }
+  if round.dogs > dogs_before { sound.call(:dog) }
 }
 
 fn finish(take review: Review) {

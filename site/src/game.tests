@@ -11,6 +11,13 @@ test "the clock runs at an hour in six seconds" {
   expect clock(tab) == "9:00 am" and tab.texts(role(:timer)) == ["66 s left"]
 }
 
+test "on a slow screen the day takes one step a frame" {
+  tab = start_day()
+  tab.set_frame_rate(2)
+  wait(6s)
+  expect clock(tab) == "8:12 am"
+}
+
 test "a pause stops the day, however it's begun and ended" {
   set_time_limit(180s)
   tab = start_day()

@@ -35,6 +35,12 @@ pub fn toggle() {
 }
 
 pub fn call(species: Species) {
+  claim before play(_, voice) {
+    identical(voice, if species == :cat { mew } else { woof })
+  }
+
+  claim play.calls.size <= 1
+
   if not @is_on { return }
   context = @audio else return
   pitch = 0.88 + F64(Random.below(25)) / 100.0

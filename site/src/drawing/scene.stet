@@ -61,6 +61,8 @@ fn draw_animals(pen: Pen, street: Street, animals: [Species?], time: F64) {
   }
 
   for tick, animal in animals {
+    invariant every later in tick..animals.size { not draw_animal(tick: later) called }
+
     species = animal else continue
     age = (time - F64(tick)) / F64(ticks_per_second)
     if pose_at(street, tick, age) is some(pose) { draw_animal(pen, species, tick, pose, age) }

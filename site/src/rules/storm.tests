@@ -42,3 +42,32 @@ test "over many storms, cats fall as often as the mix says" {
     expect (animals.count(species => species == :cat) * 100 / animals.size - mix).abs() <= 2
   }
 }
+
+test "the rain keeps its rhythm through a change, and each animal is of its own tick's mix" (
+  rain: Rain,
+  seed: Seed,
+  change: Tick,
+) {
+  if change == 0 or change == day_ticks { return }
+  var rng = random.new(seed), twin = random.new(seed)
+  steady = pick_animals(edit rng, rain, [Spell { start: 0, end: day_ticks, mix: 50 }])
+  turning = pick_animals(edit twin, rain, [
+    Spell { start: 0, end: change, mix: 100 },
+    Spell { start: change, end: day_ticks, mix: 0 },
+  ])
+
+  for tick, animal in steady {
+    expect turning[tick] == animal.map(_ => if tick < change { Species.cat } else { Species.dog })
+  }
+}
+
+test "the clock doesn't say when a change will come" {
+  rain = each(Rain.drizzle, Rain.downpour, Rain.cloudburst)
+  changes = List
+    .filled_by(200, seed => Storm(rain, seed))
+    .flat_map(storm => storm.spells[1..].map(spell => spell.start))
+
+  // There's no second when a change is as likely as not. The likeliest is the last that leaves room
+  // for a whole spell, where about a third of cloudbursts have one.
+  for second in 0..72 { expect changes.count(tick => tick / 10 == second) < 100 }
+}
