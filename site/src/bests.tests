@@ -1,5 +1,5 @@
-import test_tabs { css }
-import ./helpers { finish_known_day, open_small }
+import test_tabs { css, wait }
+import ./helpers { finish_known_day, open_small, start_day }
 
 with test_tabs
 
@@ -28,4 +28,19 @@ test "the first day is kept, even over something that can't be read" {
   expect not tab.is_visible("New best")
   tab.reload()
   expect tab.texts(css(".best")) == ["Your best: 19.4 points out"]
+}
+
+test "a day of drizzle is kept as the best in drizzle, and leaves the downpour's alone" {
+  set_time_limit(180s)
+  earlier = open_small("/")
+  earlier.store(:local, "bests", `{"errors":{"downpour":900}}`)
+  earlier.close()
+
+  tab = start_day(address: "/?rain=drizzle&storm=1")
+  wait(75s)
+  error = tab.texts(css(".figures .player"))[0]
+  tab.click("Change the rain")
+  expect tab.texts(css(".best")) == ["Your best: {error} out"]
+  tab.click("Downpour")
+  expect tab.texts(css(".best")) == ["Your best: 90.0 points out"]
 }

@@ -1,5 +1,6 @@
 // Steps that the page tests share.
-import test_tabs { BrowserTab, open_blank_tab, wait }
+import test_tabs { BoundingBox, BrowserTab, open_blank_tab, wait }
+import ./rules/units { Species }
 
 // At ten frames a second each frame is one tick. A small window is much quicker to paint.
 pub fn open_small(address: Str) -> BrowserTab {
@@ -32,4 +33,28 @@ pub fn finish_known_day() -> BrowserTab {
 
   wait(12s)
   tab
+}
+
+// Looks for a coat around where a tick's animal should be, this many ticks into its fall. It tries
+// several points, since the animal spins, a bar may cross it, and the canvas may be a frame behind.
+pub fn species_seen(
+  tab: BrowserTab,
+  canvas: Str,
+  box: BoundingBox,
+  tick: Int,
+  ticks_fallen: Int,
+) -> Species? {
+  zoom = box.height / 600.0
+  margin = zoom * if box.width < 700.0 * zoom { 54.0 } else { 124.0 }
+  x = margin + (F64(tick) * 0.618034).floor_mod(1.0) * (box.width - 2.0 * margin)
+  y = (44.0 + 20.0 * F64(ticks_fallen)) * zoom
+  for across in [0.0, -5.0, 5.0, -10.0, 10.0, -15.0, 15.0] {
+    for down in [0.0, -5.0, 5.0, -10.0, 10.0, -15.0, 15.0] {
+      color = tab.color_at(canvas, x + across * zoom, y + down * zoom)
+      if color.r > 240 and color.b < 90 { return :cat }
+      if color.r > 230 and color.b > color.r + 8 { return :dog }
+    }
+  }
+
+  none
 }

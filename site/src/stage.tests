@@ -1,5 +1,5 @@
-import test_tabs { BoundingBox, BrowserTab, css, wait }
-import ./helpers { open_small, start_day }
+import test_tabs { BrowserTab, css, wait }
+import ./helpers { open_small, species_seen, start_day }
 import ./rules/storm { Storm }
 import ./rules/units { Species, day_ticks }
 
@@ -32,24 +32,6 @@ test "each animal is on the canvas by the time it's counted, and looks like what
   expect counted == "dccccdccccd" and drawn == counted
 }
 
-// Looks for a coat around where a tick's animal should be, this many ticks into its fall. It tries
-// several points, since the animal spins, a bar may cross it, and the canvas may be a frame behind.
-fn species_seen(tab: BrowserTab, box: BoundingBox, tick: Int, ticks_fallen: Int) -> Species? {
-  zoom = box.height / 600.0
-  margin = zoom * if box.width < 700.0 * zoom { 54.0 } else { 124.0 }
-  x = margin + (F64(tick) * 0.618034).floor_mod(1.0) * (box.width - 2.0 * margin)
-  y = (44.0 + 20.0 * F64(ticks_fallen)) * zoom
-  for across in [0.0, -5.0, 5.0, -10.0, 10.0, -15.0, 15.0] {
-    for down in [0.0, -5.0, 5.0, -10.0, 10.0, -15.0, 15.0] {
-      color = tab.color_at(css("canvas"), x + across * zoom, y + down * zoom)
-      if color.r > 240 and color.b < 90 { return :cat }
-      if color.r > 230 and color.b > color.r + 8 { return :dog }
-    }
-  }
-
-  none
-}
-
 // Plays these ticks. Each animal has to be on the canvas as it's counted. Reading pixels is slow,
 // so only those of every tenth tick are looked for again, a second into their fall.
 fn watch(tab: BrowserTab, animals: [Species?], from: Int, to: Int) {
@@ -63,7 +45,8 @@ fn watch(tab: BrowserTab, animals: [Species?], from: Int, to: Int) {
     ticks: List<Int> = if now % 10 == 0 { [now - 1, now - 10] } else { [now - 1] }
     for tick in ticks {
       if tick < day_ticks and animals[tick] is not none {
-        expect (tick, species_seen(tab, box, tick, now - tick)) == (tick, animals[tick])
+        expect (tick, species_seen(tab, css("canvas"), box, tick, now - tick))
+          == (tick, animals[tick])
       }
     }
   }

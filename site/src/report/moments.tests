@@ -24,3 +24,8 @@ test "a broken run isn't said to be in a row" {
   expect run_text(Streak { spell, start: 0, end: 20, species: :cat, alike: 4, size: 7 })
     == "4 cats out of 7"
 }
+
+test "a needle that only drifted over is given no time" {
+  expect response_text(:drifted_over, Shift { start: 100, end: 200, from: 80, to: 20 })
+    == "Drifted over"
+}

@@ -1,6 +1,7 @@
 import math { pi }
 import test_tabs { BrowserTab, TestColor, css, wait }
-import ../helpers { finish_known_day }
+import ../helpers { finish_known_day, species_seen }
+import ../rules/storm { Storm }
 
 with test_tabs
 
@@ -16,7 +17,7 @@ fn color_on_dial(tab: BrowserTab, percent: F64) -> TestColor {
   )
 }
 
-test "pointing at the chart shows that moment's three needles" {
+test "pointing at the chart shows that moment's three needles, and its animals" {
   set_time_limit(180s)
   tab = finish_known_day()
   expect moment(tab) == "9:52 am"
@@ -29,6 +30,11 @@ test "pointing at the chart shows that moment's three needles" {
   expect color_on_dial(tab, 80.0) == TestColor { r: 43, g: 37, b: 48, a: 255 }
   expect color_on_dial(tab, 68.0) == TestColor { r: 13, g: 133, b: 119, a: 255 }
   expect color_on_dial(tab, 15.0) == TestColor { r: 200, g: 30, b: 74, a: 255 }
+
+  (animals, box) = (Storm(:downpour, 1).animals, tab.bounding_box(css("#rerun")))
+  for tick in 351..361 {
+    expect species_seen(tab, css("#rerun"), box, tick, 362 - tick) == animals[tick]
+  }
 
   // The chart's margins count as the ends of the day.
   tab.point_at(css("#chart"), 2.0, 100.0)
