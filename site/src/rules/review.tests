@@ -45,3 +45,18 @@ test "the forecaster is a worthy rival in every kind of rain" {
   expect reviews.sum(review => review.errors.forecaster) * 5
     <= reviews.sum(review => review.errors.idle) * 3
 }
+
+fn idle_change_at(rain: Rain, seed: Int, tick: Int) -> Change {
+  review = Review(played(Storm(rain, seed), stepped([(0, 50)])))
+  review.changes.first_where(change => change.shift.start == tick) else panic("there's one then")
+}
+
+test "the first animal of a new mix is part of the forecaster's reaction to it" {
+  // From 65% to 90%. The forecaster was at 78%, and a dog took it to 73%. It later held 80% for a
+  // second, but never 85%, so it made no clear move.
+  change = idle_change_at(:cloudburst, 296, 237)
+  expect change.forecaster == :drifted_over and change.verdict == :excused
+
+  // From 10% to 35%. The forecaster was at 17%, and a cat took it to 27%.
+  expect idle_change_at(:cloudburst, 2, 633).forecaster == :followed(633)
+}

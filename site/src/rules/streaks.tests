@@ -25,6 +25,10 @@ test "a swing toward the streak is a chase" {
   expect chase_by([(0, 50), (125, 65)]) == Chase { tick: 125, needle: 65 }
 }
 
+test "so is one on the streak's very first tick" {
+  expect chase_by([(0, 50), (100, 85)]) == Chase { tick: 100, needle: 85 }
+}
+
 test "a swing that's small, late or the other way isn't" {
   expect chase_by([(0, 50), (110, 64)]) is none
   expect chase_by([(0, 50), (126, 90)]) is none
