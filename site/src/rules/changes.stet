@@ -9,7 +9,7 @@ pub const hold_ticks = ticks_per_second
 const grace_ticks = 15
 
 // The mix goes from `from` to `to` at `start`. The next change, or the end of the day, is at `end`.
-pub data Shift { start: Tick, end: Tick, from: Percent, to: Percent }
+pub data Shift { start: Tick, end: Tick, from: Percent, to: Percent } where 0 < start
 
 // A needle has followed a change once it has spent a second nearer the new mix than the old, having
 // moved at least a quarter as far as the mix did. One that was there from the first tick, or only
@@ -56,6 +56,7 @@ spec fn is_in_place(response: Response) -> Bool { response is :already_there | :
 // Judges the change from one spell to the next, given the whole day's trace of each needle.
 pub fn Change.new(before: Spell, after: Spell, player: [Percent], forecaster: [Percent]) -> Change {
   require player.size == day_ticks and forecaster.size == day_ticks
+  require before.end == after.start
   claim result.shift
     == Shift { start: after.start, end: after.end, from: before.mix, to: after.mix }
 
@@ -95,34 +96,39 @@ pub spec fn arrives(trace: [Percent], shift: Shift) -> Bool {
   any first in shift.start..=shift.end - 10 { is_over_from(trace, shift, first) }
 }
 
-// Whether, for that second, it has come a quarter of the shift from where the change found it.
+// Whether, for that second, it has come a quarter of the shift from where the old mix left it.
 spec fn has_moved_by(trace: [Percent], shift: Shift, first: Int) -> Bool {
-  shift.start <= first <= trace.size - 10 and every tick in first..first + 10 {
+  0 < shift.start <= first <= trace.size - 10 and every tick in first..first + 10 {
     if shift.to > shift.from {
-      4 * (trace[tick] - trace[shift.start]) >= shift.to - shift.from
+      4 * (trace[tick] - trace[shift.start - 1]) >= shift.to - shift.from
     } else {
-      4 * (trace[shift.start] - trace[tick]) >= shift.from - shift.to
+      4 * (trace[shift.start - 1] - trace[tick]) >= shift.from - shift.to
     }
   }
 }
 
+// Whether it was over on the old mix's last tick, and stayed for the new one's first second.
+spec fn was_there(trace: [Percent], shift: Shift) -> Bool {
+  is_over_from(trace, shift, shift.start - 1) and is_over_from(trace, shift, shift.start)
+}
+
 pub spec fn detects(trace: [Percent], shift: Shift) -> Bool {
-  not is_over_from(trace, shift, shift.start) and any first in shift.start..=shift.end - 10 {
+  not was_there(trace, shift) and any first in shift.start..=shift.end - 10 {
     is_over_from(trace, shift, first) and has_moved_by(trace, shift, first)
   }
 }
 
 // Whether a response is what the trace did. A reaction is timed from the first second that counts.
 pub spec fn describes(response: Response, trace: [Percent], shift: Shift) -> Bool {
-  was_there = is_over_from(trace, shift, shift.start)
   match response {
-    :followed(tick) => not was_there
-      and shift.start < tick <= shift.end - 10
+    :followed(tick) => not was_there(trace, shift)
+      and shift.start <= tick <= shift.end - 10
       and every first in shift.start..=tick {
         (is_over_from(trace, shift, first) and has_moved_by(trace, shift, first)) == (first == tick)
       }
-    :already_there => arrives(trace, shift) and was_there
-    :drifted_over => arrives(trace, shift) and not was_there and not detects(trace, shift)
+    :already_there => arrives(trace, shift) and was_there(trace, shift)
+    :drifted_over =>
+      arrives(trace, shift) and not was_there(trace, shift) and not detects(trace, shift)
     :stayed_behind => not arrives(trace, shift)
   }
 }

@@ -20,6 +20,12 @@ test "a reaction is timed against the forecaster's" {
   expect verdict_if_moved_at(191, 120) == :missed
 }
 
+test "a jump from the old mix to the new is timed from whichever tick it's made on" {
+  tick = each(100..191)
+  change = judged([(0, 80), (tick, 20)], [(0, 80), (tick, 20)])
+  expect change.player == :followed(tick) and change.forecaster == :followed(tick)
+}
+
 test "a change isn't missed unless the forecaster had it before the next one began" {
   expect verdict_if_moved_at(700, 190) == :missed
   expect verdict_if_moved_at(700, 191) == :excused

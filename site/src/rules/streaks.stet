@@ -96,7 +96,8 @@ spec fn is_in_wake(streak: Streak, tick: Int) -> Bool {
 pub spec fn was_chased(streak: Streak, needles: [Percent]) -> Bool {
   require needles.size == day_ticks
 
-  (truth, began) = (share_of(streak, streak.spell.mix), share_of(streak, needles[streak.start]))
+  truth = share_of(streak, streak.spell.mix)
+  began = share_of(streak, needles[max(streak.start - 1, 0)])
   began >= truth - 15 and any tick in 0..day_ticks {
     is_in_wake(streak, tick) and share_of(streak, needles[tick]) >= max(truth, began) + 15
   }
