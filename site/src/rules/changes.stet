@@ -12,7 +12,7 @@ const grace_ticks = 15
 pub data Shift { start: Tick, end: Tick, from: Percent, to: Percent } where 0 < start
 
 // A needle has followed a change once it has spent a second nearer the new mix than the old, having
-// moved at least a quarter as far as the mix did. One that was there from the first tick, or only
+// moved at least a quarter as far as the mix did. One that was there before the change, or only
 // drifted over from near halfway, wasn't reacting to anything.
 pub type Response = followed(tick: Tick) | already_there | drifted_over | stayed_behind
 
@@ -139,14 +139,14 @@ fn response_of(trace: [Percent], shift: Shift) -> Response {
   claim (result is :followed(_)) == detects(trace, shift)
   claim describes(result, trace, shift)
 
+  // A tick's entry is made once its animal is counted, so the one at the change may be a reaction.
+  before = trace[shift.start - 1]
   var has_arrived = false
   for first in shift.start..=shift.end - hold_ticks {
     second = trace[first..first + hold_ticks]
     if not second.all(needle => shift.favors_new(needle)) { continue }
-    if first == shift.start { return :already_there }
-    if second.all(needle => shift.is_real_move(trace[shift.start], needle)) {
-      return :followed(first)
-    }
+    if first == shift.start and shift.favors_new(before) { return :already_there }
+    if second.all(needle => shift.is_real_move(before, needle)) { return :followed(first) }
 
     has_arrived = true
   }

@@ -129,7 +129,7 @@ pub fn Streak.chase_in(self, needles: [Percent]) -> Chase? {
   }
 
   // A needle that starts well short of the truth is catching up with it, even if it overshoots.
-  pull_before = @pull_on(needles[@start])
+  pull_before = @pull_on(needles[max(@start - 1, 0)])
   if pull_before < -least_swing { return none }
 
   peak = @peak_in(needles)
