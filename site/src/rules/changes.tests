@@ -83,3 +83,9 @@ test "a needle that leaves the new side within the first second wasn't already t
   expect judged([(0, 45), (109, 80)], [(0, 80)]).player == :stayed_behind
   expect judged([(0, 45), (109, 80), (150, 30)], [(0, 80)]).player == :followed(150)
 }
+
+test "a player who was over first doesn't become slow by moving nearer still" {
+  forecaster: List<(Int, Int)> = [(0, 80), (110, 45)]
+  expect judged([(0, 52), (103, 40)], forecaster).verdict == :in_place
+  expect judged([(0, 52), (103, 40), (150, 20)], forecaster).verdict == :in_place
+}
