@@ -68,8 +68,15 @@ pub fn Change.new(before: Spell, after: Spell, player: [Percent], forecaster: [P
   claim (result.verdict == :missed)
     == (detects(forecaster, result.shift) and not arrives(player, result.shift))
 
-  // Nobody is blamed for a change if their needle did just what the forecaster's did.
-  claim if player == forecaster { result.verdict != :missed and result.verdict != :slow }
+  // Nobody is blamed for a change if their needle was never behind the forecaster's.
+  claim if keeps_up(player, forecaster, result.shift) { result.verdict is not (:slow | :missed) }
+
+  // Nor if they began a second on the new side within 1.5 s of its detecting the change.
+  claim if result.verdict is :slow | :missed and result.forecaster is :followed(theirs) {
+    every first in after.start..=min(theirs + 15, after.end - 10) {
+      not is_over_from(player, result.shift, first)
+    }
+  }
 
   // Nor for one that the forecaster couldn't make out either.
   claim if result.verdict is :slow | :missed { detects(forecaster, result.shift) }
@@ -115,6 +122,15 @@ spec fn was_there(trace: [Percent], shift: Shift) -> Bool {
 pub spec fn detects(trace: [Percent], shift: Shift) -> Bool {
   not was_there(trace, shift) and any first in shift.start..=shift.end - 10 {
     is_over_from(trace, shift, first) and has_moved_by(trace, shift, first)
+  }
+}
+
+// Whether one trace leans at least as far the change's way as another, until the next change.
+spec fn keeps_up(trace: [Percent], other: [Percent], shift: Shift) -> Bool {
+  require trace.size == day_ticks and other.size == day_ticks
+
+  every tick in shift.start..shift.end {
+    if shift.to > shift.from { trace[tick] >= other[tick] } else { trace[tick] <= other[tick] }
   }
 }
 

@@ -60,3 +60,17 @@ test "the first animal of a new mix is part of the forecaster's reaction to it" 
   // From 10% to 35%. The forecaster was at 17%, and a cat took it to 27%.
   expect idle_change_at(:cloudburst, 2, 633).forecaster == :followed(633)
 }
+
+test "a player who copies the forecaster up to 1.5 s late is never slow" {
+  set_time_limit(120s)
+  for seed in 0..40 {
+    round = played(Storm(:cloudburst, seed), stepped([(0, 50)]))
+    (spells, forecasts) = (round.storm.spells(), round.forecast_trace())
+    for delay in [1, 5, 15] {
+      late = List.filled_by(day_ticks, tick => forecasts[max(tick - delay, 0)])
+      for i in 1..spells.size {
+        expect Change(spells[i - 1], spells[i], late, forecasts).verdict != :slow
+      }
+    }
+  }
+}
