@@ -17,15 +17,25 @@ fn row_for(change: Change, index: Int) -> ChangeRow {
     index,
     time: time_of_day(change.shift.start),
     mix: "{change.shift.from}% → {change.shift.to}%",
-    you: response_text(change.player, change.shift),
+    you: player_text(change),
     forecaster: response_text(change.forecaster, change.shift),
     verdict: change.verdict,
   }
 }
 
+// A late time needs explaining if it isn't called slow.
+fn player_text(change: Change) -> Text {
+  text = response_text(change.player, change.shift)
+  if change.verdict == :in_place and change.player is :followed(_, _) {
+    return "Drifted over, then {text}"
+  }
+
+  text
+}
+
 fn response_text(response: Response, shift: Shift) -> Text {
   match response {
-    :followed(tick) => "{tenths(tick - shift.start)} s"
+    :followed(tick, _) => "{tenths(tick - shift.start)} s"
     :already_there => "Already there"
     :drifted_over => "Drifted over"
     :stayed_behind => "Not in time"
@@ -68,8 +78,9 @@ pub view Changes(changes: List<Change>) {
     </data_table.Table>
     <p class="footnote">
       "The times are how long each needle took to make a clear move to the new mix’s side, if it "
-      "then stayed a second. Slow is more than 1.5 s behind the forecaster. A change is only "
-      "missed if the forecaster caught it before the next one began. Otherwise you’re excused."
+      "then stayed a second. Slow is reaching that side more than 1.5 s after the forecaster’s "
+      "time. A change is only missed if the forecaster caught it before the next one began. "
+      "Otherwise you’re excused."
     </p>
   </section>
 }

@@ -1,5 +1,6 @@
 import test_tabs { css }
 import ../helpers { finish_known_day }
+import ../rules/helpers as rule_helpers { stepped }
 import ../rules/storm { Spell }
 
 test "each change and each chase is listed with its figures" with test_tabs {
@@ -28,4 +29,11 @@ test "a broken run isn't said to be in a row" {
 test "a needle that only drifted over is given no time" {
   expect response_text(:drifted_over, Shift { start: 100, end: 200, from: 80, to: 20 })
     == "Drifted over"
+}
+
+test "one that drifted over in time, and went further later, is said to have done both" {
+  (before, after) = (Spell { start: 0, end: 100, mix: 80 }, Spell { start: 100, end: 200, mix: 20 })
+  player = stepped([(0, 52), (103, 40), (150, 20)])
+  row = row_for(Change(before, after, player, stepped([(0, 80), (110, 45)])), 0)
+  expect (row.you, row.forecaster, row.verdict) == ("Drifted over, then 5.0 s", "1.0 s", :in_place)
 }

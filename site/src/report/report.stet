@@ -56,7 +56,7 @@ pub view Report(review: Review) {
 }
 
 view Figures(review: Review) {
-  live followed = review.changes.count(change => change.player is :followed(_))
+  live followed = review.changes.count(change => change.player is :followed(_, _))
   live chased = review.temptations.count(temptation => temptation.chase is not none)
 
   <dl class="figures">

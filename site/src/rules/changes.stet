@@ -13,8 +13,13 @@ pub data Shift { start: Tick, end: Tick, from: Percent, to: Percent } where 0 < 
 
 // A needle has followed a change once it has spent a second nearer the new mix than the old, having
 // moved at least a quarter as far as the mix did. One that was there before the change, or only
-// drifted over from near halfway, wasn't reacting to anything.
-pub type Response = followed(tick: Tick) | already_there | drifted_over | stayed_behind
+// drifted over from near halfway, wasn't reacting to anything. `arrival` begins its first second on
+// the new side, which is before `tick` if it drifted over first.
+pub type Response =
+  | followed(tick: Tick, arrival: Tick)
+  | already_there
+  | drifted_over
+  | stayed_behind
 
 pub table Verdict | label: Str {
   ahead           | "Ahead"
@@ -39,15 +44,20 @@ pub type Change {
 // The table in README.md, row by row.
 spec fn is_earned(verdict: Verdict, player: Response, forecaster: Response) -> Bool {
   match verdict {
-    :ahead => player is :followed(yours)
-      and (forecaster == :stayed_behind or (forecaster is :followed(theirs) and yours < theirs))
-    :caught => player is :followed(yours)
+    :ahead => player is :followed(yours, _)
+      and (forecaster == :stayed_behind or (forecaster is :followed(theirs, _) and yours < theirs))
+    :caught => player is :followed(yours, _)
       and (is_in_place(forecaster)
-        or (forecaster is :followed(theirs) and 0 <= yours - theirs <= 15))
-    :slow => player is :followed(yours) and forecaster is :followed(theirs) and yours - theirs > 15
-    :missed => player == :stayed_behind and forecaster is :followed(_)
+        or (forecaster is :followed(theirs, _) and 0 <= yours - theirs <= 15))
+    :slow => player is :followed(yours, arrival)
+      and forecaster is :followed(theirs, _)
+      and min(yours, arrival) - theirs > 15
+    :missed => player == :stayed_behind and forecaster is :followed(_, _)
     :in_place => is_in_place(player)
-    :excused => player == :stayed_behind and forecaster is not :followed(_)
+      or (player is :followed(yours, arrival)
+        and forecaster is :followed(theirs, _)
+        and arrival <= theirs + 15 < yours)
+    :excused => player == :stayed_behind and forecaster is not :followed(_, _)
   }
 }
 
@@ -72,7 +82,7 @@ pub fn Change.new(before: Spell, after: Spell, player: [Percent], forecaster: [P
   claim if keeps_up(player, forecaster, result.shift) { result.verdict is not (:slow | :missed) }
 
   // Nor if they began a second on the new side within 1.5 s of its detecting the change.
-  claim if result.verdict is :slow | :missed and result.forecaster is :followed(theirs) {
+  claim if result.verdict is :slow | :missed and result.forecaster is :followed(theirs, _) {
     every first in after.start..=min(theirs + 15, after.end - 10) {
       not is_over_from(player, result.shift, first)
     }
@@ -88,7 +98,7 @@ pub fn Change.new(before: Spell, after: Spell, player: [Percent], forecaster: [P
 
 // The tick when the player followed the change, or else when the chance to had gone.
 pub fn Change.lag_end(self) -> Tick {
-  if @player is :followed(tick) { tick } else { @shift.end }
+  if @player is :followed(tick, _) { tick } else { @shift.end }
 }
 
 // Whether a trace is nearer the new mix than the old for the whole second from `first`.
@@ -137,8 +147,11 @@ spec fn keeps_up(trace: [Percent], other: [Percent], shift: Shift) -> Bool {
 // Whether a response is what the trace did. A reaction is timed from the first second that counts.
 pub spec fn describes(response: Response, trace: [Percent], shift: Shift) -> Bool {
   match response {
-    :followed(tick) => not was_there(trace, shift)
-      and shift.start <= tick <= shift.end - 10
+    :followed(tick, arrival) => not was_there(trace, shift)
+      and shift.start <= arrival <= tick <= shift.end - 10
+      and (every first in shift.start..=arrival {
+        is_over_from(trace, shift, first) == (first == arrival)
+      })
       and every first in shift.start..=tick {
         (is_over_from(trace, shift, first) and has_moved_by(trace, shift, first)) == (first == tick)
       }
@@ -152,22 +165,32 @@ pub spec fn describes(response: Response, trace: [Percent], shift: Shift) -> Boo
 fn response_of(trace: [Percent], shift: Shift) -> Response {
   require trace.size == day_ticks
   claim (result is :stayed_behind) == not arrives(trace, shift)
-  claim (result is :followed(_)) == detects(trace, shift)
+  claim (result is :followed(_, _)) == detects(trace, shift)
   claim describes(result, trace, shift)
 
   // A tick's entry is made once its animal is counted, so the one at the change may be a reaction.
   before = trace[shift.start - 1]
-  var has_arrived = false
+  var arrival: Tick? = none
   for first in shift.start..=shift.end - hold_ticks {
+    invariant if arrival is some(tick) {
+      shift.start <= tick < first and is_over_from(trace, shift, tick)
+    }
+
+    invariant every earlier in shift.start..(arrival else first) {
+      not is_over_from(trace, shift, earlier)
+    }
+
     second = trace[first..first + hold_ticks]
     if not second.all(needle => shift.favors_new(needle)) { continue }
     if first == shift.start and shift.favors_new(before) { return :already_there }
-    if second.all(needle => shift.is_real_move(before, needle)) { return :followed(first) }
+    if second.all(needle => shift.is_real_move(before, needle)) {
+      return :followed(first, arrival else first)
+    }
 
-    has_arrived = true
+    if arrival is none { arrival = first }
   }
 
-  if has_arrived { :drifted_over } else { :stayed_behind }
+  if arrival is none { :stayed_behind } else { :drifted_over }
 }
 
 fn Shift.is_real_move(self, before: Percent, after: Percent) -> Bool {
@@ -179,12 +202,17 @@ fn Shift.favors_new(self, needle: Percent) -> Bool { (needle - @to).abs() < (nee
 
 fn verdict_for(player: Response, forecaster: Response) -> Verdict {
   match (player, forecaster) {
-    (:followed(yours), :followed(theirs)) if yours < theirs => :ahead
-    (:followed(yours), :followed(theirs)) if yours > theirs + grace_ticks => :slow
-    (:followed(_), :stayed_behind) => :ahead
-    (:followed(_), _) => :caught
+    (:followed(yours, arrival), :followed(theirs, _)) => {
+      if yours < theirs { return :ahead }
+      if yours <= theirs + grace_ticks { return :caught }
+
+      // Having drifted over in time, a player loses nothing by going further.
+      if arrival <= theirs + grace_ticks { :in_place } else { :slow }
+    }
+    (:followed(_, _), :stayed_behind) => :ahead
+    (:followed(_, _), _) => :caught
     (:already_there | :drifted_over, _) => :in_place
-    (:stayed_behind, :followed(_)) => :missed
+    (:stayed_behind, :followed(_, _)) => :missed
     (:stayed_behind, _) => :excused
   }
 }

@@ -23,7 +23,7 @@ test "a reaction is timed against the forecaster's" {
 test "a jump from the old mix to the new is timed from whichever tick it's made on" {
   tick = each(100..191)
   change = judged([(0, 80), (tick, 20)], [(0, 80), (tick, 20)])
-  expect change.player == :followed(tick) and change.forecaster == :followed(tick)
+  expect change.player == :followed(tick, tick) and change.forecaster == :followed(tick, tick)
 }
 
 test "a change isn't missed unless the forecaster had it before the next one began" {
@@ -41,7 +41,7 @@ test "a forecaster that was already there has detected nothing" {
 test "nor has one that was sitting on the fence, until it really moves" {
   expect judged([(0, 80)], [(0, 51), (105, 37)]).verdict == :excused
   change = judged([(0, 80)], [(0, 51), (105, 49), (150, 36)])
-  expect change.verdict == :missed and change.forecaster == :followed(150)
+  expect change.verdict == :missed and change.forecaster == :followed(150, 105)
 }
 
 test "a player who was already there is neither praised nor blamed" {
@@ -51,7 +51,7 @@ test "a player who was already there is neither praised nor blamed" {
 
 test "a wobble isn't a reaction" {
   change = judged([(0, 80), (110, 20), (119, 80), (150, 49)], [(0, 80), (110, 20), (119, 80)])
-  expect change.player == :followed(150) and change.forecaster == :stayed_behind
+  expect change.player == :followed(150, 150) and change.forecaster == :stayed_behind
 }
 
 test "exactly halfway isn't over" {
@@ -66,7 +66,7 @@ test "each kind of reaction meets each kind of the forecaster's as README.md's t
     [(0, 80)],
   ]
   expect traces.map(trace => judged(trace, trace).player)
-    == [:followed(150), :already_there, :drifted_over, :stayed_behind]
+    == [:followed(150, 150), :already_there, :drifted_over, :stayed_behind]
 
   // Each row is for one of the player's traces, and each column for one of the forecaster's.
   expect traces.map(player => traces.map(forecaster => judged(player, forecaster).verdict.label))
@@ -81,11 +81,17 @@ test "each kind of reaction meets each kind of the forecaster's as README.md's t
 test "a needle that leaves the new side within the first second wasn't already there" {
   expect judged([(0, 45), (110, 80)], [(0, 80)]).player == :already_there
   expect judged([(0, 45), (109, 80)], [(0, 80)]).player == :stayed_behind
-  expect judged([(0, 45), (109, 80), (150, 30)], [(0, 80)]).player == :followed(150)
+  expect judged([(0, 45), (109, 80), (150, 30)], [(0, 80)]).player == :followed(150, 150)
 }
 
 test "a player who was over first doesn't become slow by moving nearer still" {
   forecaster: List<(Int, Int)> = [(0, 80), (110, 45)]
   expect judged([(0, 52), (103, 40)], forecaster).verdict == :in_place
   expect judged([(0, 52), (103, 40), (150, 20)], forecaster).verdict == :in_place
+}
+
+test "drifting over has to be done within 1.5 s of the forecaster too" {
+  forecaster: List<(Int, Int)> = [(0, 80), (110, 45)]
+  expect judged([(0, 52), (125, 40), (150, 20)], forecaster).verdict == :in_place
+  expect judged([(0, 52), (126, 40), (150, 20)], forecaster).verdict == :slow
 }

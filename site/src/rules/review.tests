@@ -40,7 +40,7 @@ test "the forecaster is a worthy rival in every kind of rain" {
   rain = each(Rain.drizzle, Rain.downpour, Rain.cloudburst)
   reviews = List.filled_by(30, seed => Review(played(Storm(rain, seed), stepped([(0, 50)]))))
   changes = reviews.flat_map(review => review.changes)
-  detected = changes.count(change => change.forecaster is :followed(_))
+  detected = changes.count(change => change.forecaster is :followed(_, _))
   expect detected * 4 >= changes.size * 3
   expect reviews.sum(review => review.errors.forecaster) * 5
     <= reviews.sum(review => review.errors.idle) * 3
@@ -58,7 +58,7 @@ test "the first animal of a new mix is part of the forecaster's reaction to it" 
   expect change.forecaster == :drifted_over and change.verdict == :excused
 
   // From 10% to 35%. The forecaster was at 17%, and a cat took it to 27%.
-  expect idle_change_at(:cloudburst, 2, 633).forecaster == :followed(633)
+  expect idle_change_at(:cloudburst, 2, 633).forecaster == :followed(633, 633)
 }
 
 test "a player who copies the forecaster up to 1.5 s late is never slow" {
