@@ -71,3 +71,13 @@ test "the clock doesn't say when a change will come" {
   // for a whole spell, where about a third of cloudbursts have one.
   for second in 0..72 { expect changes.count(tick => tick / 10 == second) < 100 }
 }
+
+// The last storms that have a number, which are among those that the game deals.
+fn dealt_storms(rain: Rain, count: Int) -> List<Storm> {
+  List.filled_by(count, i => Storm(rain, seed_count - 1 - i))
+}
+
+test "a cloudburst doesn't always change with 4 to 8 seconds left" {
+  storms = dealt_storms(:cloudburst, 200)
+  expect storms.count(storm => storm.spells.any(spell => 640 < spell.start <= 680)) < 120
+}
