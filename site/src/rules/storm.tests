@@ -61,17 +61,6 @@ test "the rain keeps its rhythm through a change, and each animal is of its own 
   }
 }
 
-test "the clock doesn't say when a change will come" {
-  rain = each(Rain.drizzle, Rain.downpour, Rain.cloudburst)
-  changes = List
-    .filled_by(200, seed => Storm(rain, seed))
-    .flat_map(storm => storm.spells[1..].map(spell => spell.start))
-
-  // There's no second when a change is as likely as not. The likeliest is the last that leaves room
-  // for a whole spell, where about a third of cloudbursts have one.
-  for second in 0..72 { expect changes.count(tick => tick / 10 == second) < 100 }
-}
-
 // The last storms that have a number, which are among those that the game deals.
 fn dealt_storms(rain: Rain, count: Int) -> List<Storm> {
   List.filled_by(count, i => Storm(rain, seed_count - 1 - i))
@@ -80,4 +69,16 @@ fn dealt_storms(rain: Rain, count: Int) -> List<Storm> {
 test "a cloudburst doesn't always change with 4 to 8 seconds left" {
   storms = dealt_storms(:cloudburst, 200)
   expect storms.count(storm => storm.spells.any(spell => 640 < spell.start <= 680)) < 120
+}
+
+test "the clock doesn't say when a change will come" {
+  set_time_limit(120s)
+  rain = each(Rain.drizzle, Rain.downpour, Rain.cloudburst)
+  changes = dealt_storms(rain, 1000).flat_map(storm => storm.spells[1..].map(spell => spell.start))
+
+  // At one change for each spell of average length, this many would fall in any one second.
+  even_share = 1000 * 10 * 2 / (rain.spell.least + rain.spell.most)
+  for second in 0..72 {
+    expect changes.count(tick => tick / 10 == second) < 2 * even_share
+  }
 }
