@@ -5,7 +5,7 @@ import ./invitation { Invitation }
 import ./needle
 import ./rules/review { Review }
 import ./rules/round { Round }
-import ./rules/storm { Rain, Seed, Storm, seed_count }
+import ./rules/storm { Rain, Seed, Storm, deal_seed }
 import ./rules/units { Percent, Species, ms_per_tick }
 import ./sound
 
@@ -30,7 +30,7 @@ pub live invited_seed: Seed? = if @invitation?.rain == @rain { @invitation?.seed
 pub fn choose(rain: Rain) { @rain = rain }
 
 pub fn start() {
-  @seed = @invited_seed else Random.below(seed_count)
+  @seed = @invited_seed else deal_seed()
   if @invited_seed is not none { @invitation = none }
   @round = Round(Storm(@rain, @seed))
   @review = none

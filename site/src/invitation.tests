@@ -6,7 +6,7 @@ test "a link that's cut short or mistyped is ignored" {
   expect Invitation.read("drizzle", "42") == Invitation { rain: :drizzle, seed: 42 }
   expect Invitation.read("drizzle", none) is none and Invitation.read(none, "42") is none
   expect Invitation.read("hail", "42") is none
-  expect Invitation.read("drizzle", each("", "-1", "1000000", "4x")) is none
+  expect Invitation.read("drizzle", each("", "-1", "2000000", "4x")) is none
 }
 
 test "a link plays its own storm, and the tallies count that storm's animals" with test_tabs {

@@ -35,6 +35,7 @@ test "another day is a new storm, with a clean slate" {
   wait(73s)
   expect tab.count(css(".dusk")) == 1
   wait(2s)
-  expect tab.texts(css(".masthead span"))[0] != "Downpour, storm no. 1"
+  number = tab.texts(css(".masthead span"))[0].strip_prefix("Downpour, storm no. ")?.to_int()
+  expect number is some(seed) and seed >= 1_000_000
   expect tab.texts(css("hgroup strong")) == ["Damp seaweed."]
 }

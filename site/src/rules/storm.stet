@@ -5,9 +5,18 @@ import ./units { Percent, Species, Tick, day_ticks }
 // The first animal needs time to drop in from above the window.
 const first_animal_tick = 5
 
-pub const seed_count = 1_000_000
+// The game deals the storms from this number up. Those below it keep an earlier timing, and are
+// only there so that the links which name them still get the same storm.
+const first_dealt_seed = 1_000_000
+const seed_count = 2_000_000
 
 pub type Seed = Int where 0 <= it < seed_count
+
+pub fn deal_seed() -> Seed {
+  claim result >= first_dealt_seed
+
+  first_dealt_seed + Random.below(seed_count - first_dealt_seed)
+}
 
 // Both ends are included.
 pub data Span { least: Tick, most: Tick } where 1 <= least <= most
@@ -38,7 +47,7 @@ pub fn covers(spells: [Spell], end: Int) -> Bool {
 
 pub fn Storm.new(rain: Rain, seed: Seed) -> Storm {
   var rng = random.stream(seed, Int(rain))
-  spells = pick_spells(edit rng, rain)
+  spells = pick_spells(edit rng, rain, seed < first_dealt_seed)
   animals = pick_animals(edit rng, rain, spells)
   Storm { spells, animals }
 }
@@ -62,13 +71,19 @@ pub fn Storm.mix_at(self, tick: Int) -> Percent {
   spell.mix
 }
 
-fn pick_spells(edit rng: Rng, rain: Rain) -> List<Spell> {
+fn pick_spells(edit rng: Rng, rain: Rain, is_retired: Bool) -> List<Spell> {
   claim covers(result, day_ticks)
 
   var spells = List<Spell>()
   var start: Tick = 0
   while start < day_ticks {
-    end = start + pick_length(edit rng, rain.spell, day_ticks - start)
+    length = if is_retired {
+      pick_retired_length(edit rng, rain.spell, day_ticks - start)
+    } else {
+      pick_length(edit rng, rain.spell, day_ticks - start)
+    }
+
+    end = start + length
     mix = pick_mix(edit rng, rain, spells.last()?.mix)
     spells.push(Spell { start, end, mix })
     start = end
@@ -77,8 +92,14 @@ fn pick_spells(edit rng: Rng, rain: Rain) -> List<Spell> {
   spells
 }
 
-// A spell either takes the rest of the day, or leaves room for a whole spell after it.
+// A change that would leave no room for a whole spell is dropped. If it were brought forward, the
+// countdown would warn of it.
 fn pick_length(edit rng: Rng, lengths: Span, ticks_left: Tick) -> Int {
+  length = rng.between(lengths.least, lengths.most)
+  if ticks_left - length < lengths.least { ticks_left } else { length }
+}
+
+fn pick_retired_length(edit rng: Rng, lengths: Span, ticks_left: Tick) -> Int {
   if ticks_left < 2 * lengths.least { return ticks_left }
   rng.between(lengths.least, min(lengths.most, ticks_left - lengths.least))
 }

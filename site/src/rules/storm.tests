@@ -3,11 +3,29 @@ test "a seed always gives the same storm, and the next seed another" (rain: Rain
   expect Storm(rain, 7) != Storm(rain, 8)
 }
 
+test "a link goes on naming the storm that it was shared for" {
+  (seed, starts, cats) = each(
+    (999_999, "0 118 183 252 371 423 562 649", 229),
+    (1_000_000, "0 65 160 232 291 353 473 599 680", 302),
+  )
+
+  storm = Storm(:cloudburst, seed)
+  expect storm.spells.map(spell => "{spell.start}").join(" ") == starts
+  expect storm.animals.count(animal => animal == Species.cat) == cats
+}
+
 test "the mix holds for a while, and then shifts by enough to see" (rain: Rain, seed: Seed) {
   spells = Storm(rain, seed).spells
   expect spells.size >= 3
   for i, spell in spells {
-    expect rain.spell.least <= spell.end - spell.start <= rain.spell.most
+    // The last spell runs on through a change that had no room.
+    overrun = if spell.end == day_ticks and seed >= first_dealt_seed {
+      rain.spell.least - 1
+    } else {
+      0
+    }
+
+    expect rain.spell.least <= spell.end - spell.start <= rain.spell.most + overrun
     if i > 0 {
       expect (spell.mix - spells[i - 1].mix).abs() >= rain.least_shift
     }
@@ -61,9 +79,8 @@ test "the rain keeps its rhythm through a change, and each animal is of its own 
   }
 }
 
-// The last storms that have a number, which are among those that the game deals.
 fn dealt_storms(rain: Rain, count: Int) -> List<Storm> {
-  List.filled_by(count, i => Storm(rain, seed_count - 1 - i))
+  List.filled_by(count, i => Storm(rain, first_dealt_seed + i))
 }
 
 test "a cloudburst doesn't always change with 4 to 8 seconds left" {
