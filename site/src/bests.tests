@@ -44,3 +44,12 @@ test "a day of drizzle is kept as the best in drizzle, and leaves the downpour's
   tab.click("Downpour")
   expect tab.texts(css(".best")) == ["Your best: 90.0 points out"]
 }
+
+test "a day is kept as soon as it's over, while the sky is still clearing" {
+  set_time_limit(180s)
+  tab = start_day(address: "/?rain=downpour&storm=1")
+  wait(72s)
+  expect tab.texts(css(".time-left")) == ["0 s left"]
+  tab.reload()
+  expect tab.texts(css(".best")) == ["Your best: 31.0 points out"]
+}

@@ -64,3 +64,15 @@ test "a day that's given up leaves nothing behind" {
   expect clock(tab) == "8:00 am"
   expect tab.texts(css(".tally, .reading")) == ["0 dogs", "50% cats", "0 cats"]
 }
+
+test "a day that's over can't be paused and given up" {
+  set_time_limit(180s)
+  tab = start_day()
+  wait(72s)
+  tab.press("p")
+  tab.hide()
+  tab.show()
+  expect not tab.is_visible("Give up this day") and not tab.is_visible("Pause")
+  wait(3s)
+  expect tab.is_visible("Another day")
+}
