@@ -25,6 +25,14 @@ pub var review: Review? = none
 pub var ms_since_dusk = 0
 pub var is_new_best = false
 
+// From the moment that a day is over, its score has counted, and it can't be paused or given up.
+tested claim if @round is some(today) and today.is_over() {
+  @phase is not (:playing | :paused)
+    and @review is some(judged)
+    and bests.best_in(@rain) is some(best)
+    and best <= judged.errors.player
+}
+
 pub live invited_seed: Seed? = if @invitation?.rain == @rain { @invitation?.seed } else { none }
 
 pub fn choose(rain: Rain) { @rain = rain }
