@@ -30,7 +30,7 @@ const commands = [
 var listener = shortcuts.Listener()
 
 fn press(event: KeyEvent) {
-  if game.phase is :welcome | :playing { needle.press(event) }
+  if game.phase is :welcome | :playing | :clearing { needle.press(event) }
   if event.repeat { return }
   shortcut = @listener.press(event, commands) else return
   match shortcut {
@@ -65,7 +65,7 @@ view Page() {
         <Icon name={if sound.is_on { icons.volume_2 } else { icons.volume_x }}/>
       </button>
     </header>
-    if game.review is some(review) {
+    if game.phase == :finished and game.review is some(review) {
       <Report review={review}/>
     } else {
       <Stage/>

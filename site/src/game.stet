@@ -12,7 +12,7 @@ import ./sound
 // After the day ends, the last animals get this long to land.
 const clearing_ms = 2500
 
-pub type Phase = welcome | playing | paused | finished
+pub type Phase = welcome | playing | paused | clearing | finished
 
 // The storm that the page's link names, until it has been played.
 var invitation = Invitation.read(router.query("rain"), router.query("storm"))
@@ -64,15 +64,14 @@ pub fn leave() {
 }
 
 fn play_frame(ms: Size) {
-  if edit @round is some(round) {
-    if not round.is_over() {
-      play_step(edit round, ms, needle.percent)
-    } else if @ms_since_dusk < clearing_ms {
-      @ms_since_dusk += min(ms, ms_per_tick)
-    } else {
-      finish(Review(round))
-    }
+  if @phase == :clearing {
+    if @ms_since_dusk >= clearing_ms { @phase = :finished }
+    @ms_since_dusk += min(ms, ms_per_tick)
+    return
   }
+
+  if edit @round is some(round) { play_step(edit round, ms, needle.percent) }
+  if @round is some(round) and round.is_over() { end_day(Review(round)) }
 }
 
 fn play_step(edit round: Round, ms: Size, percent: Percent) {
@@ -86,15 +85,15 @@ fn play_step(edit round: Round, ms: Size, percent: Percent) {
   if round.dogs > dogs_before { sound.call(:dog) }
 }
 
-fn finish(take review: Review) {
+fn end_day(take review: Review) {
   @is_new_best = bests.record(@rain, review.errors.player)
   @review = review
-  @phase = :finished
+  @phase = :clearing
 }
 
 // The day moves only when a frame is drawn, so no animal goes by unseen.
 task run_clock {
-  run while @phase == :playing
+  run while @phase is :playing | :clearing
 
   var last_frame = (await Window.next_frame()).to_int_clamped()
   loop {
