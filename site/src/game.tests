@@ -54,6 +54,16 @@ test "a key that's let go during a pause doesn't stick" {
   expect tab.texts(css(".reading")) == ["52% cats"]
 }
 
+test "nor does one that's still held slide the needle behind the pause screen" {
+  tab = start_day()
+  tab.key_down("right")
+  tab.press("p")
+  wait(2s)
+  tab.key_up("right")
+  tab.click("Carry on")
+  expect tab.texts(css(".reading")) == ["52% cats"]
+}
+
 test "a day that's given up leaves nothing behind" {
   tab = start_day()
   tab.press("left")
