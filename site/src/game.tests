@@ -64,6 +64,34 @@ test "nor does one that's still held slide the needle behind the pause screen" {
   expect tab.texts(css(".reading")) == ["52% cats"]
 }
 
+test "a pause holds the needle still, whatever had hold of it" {
+  set_time_limit(120s)
+  tab = start_day()
+  grip = each("key", "mouse", "finger", "slider")
+  target = if grip == "slider" { css("#needle") } else { css("canvas") }
+  middle = tab.bounding_box(target).width / 2.0
+  match grip {
+    "key" => tab.key_down("left")
+    "finger" => tab.finger_down(target, middle, 10.0)
+    else => {
+      tab.point_at(target, middle, 10.0)
+      tab.pointer_down()
+    }
+  }
+
+  tab.press("p")
+  before = (tab.texts(css(".reading")), tab.value(css("#needle")))
+  if grip == "finger" {
+    tab.finger_move(css("dialog"), 20.0, 10.0)
+  } else {
+    tab.point_at(css("dialog"), 20.0, 10.0)
+  }
+
+  wait(1s)
+  expect tab.is_visible("Rain stopped play")
+  expect (tab.texts(css(".reading")), tab.value(css("#needle"))) == before
+}
+
 test "a day that's given up leaves nothing behind" {
   tab = start_day()
   tab.press("left")
