@@ -1,4 +1,5 @@
 // The player's needle, and the ways to move it.
+import ./game
 import ./rules/units { Percent }
 
 // The pointer reaches the end of the scale this far in from each side, as the slider below does.
@@ -14,7 +15,10 @@ var is_right_held = false
 
 pub live percent: Percent = @position.round().to_int_clamped(0, 100)
 
-pub fn move_to(percent: F64) { @position = percent.clamp(0.0, 100.0) }
+// A key or a drag can still be held during a pause, when the player can't see the needle.
+pub fn move_to(percent: F64) {
+  if game.phase != :paused { @position = percent.clamp(0.0, 100.0) }
+}
 
 pub fn follow(pointer: PointerEvent) {
   move_to((pointer.x / pointer.width - side_margin) / (1.0 - 2.0 * side_margin) * 100.0)
