@@ -8,3 +8,25 @@ test "the welcome isn't cut off on a narrow phone" {
   tab.resize(320, 568)
   expect not tab.overflows_horizontally(css(".welcome"))
 }
+
+test "at every width, the cards hold their words and each rain's button is inside its card" {
+  set_time_limit(120s)
+  tab = open_small("/?rain=cloudburst&storm=1999999")
+  widths = [280, 300, 320, 340, 360, 390, 480, 640, 844, 1280]
+  for width in widths {
+    tab.resize(width, 568)
+    expect (width, tab.overflows_horizontally(css(".welcome"))) == (width, false)
+    card = tab.bounding_box(css(".welcome"))
+    for label in ["Drizzle", "Downpour", "Cloudburst"] {
+      button = tab.bounding_box(label)
+      expect card.x <= button.x and button.x + button.width <= card.x + card.width
+    }
+  }
+
+  tab.click("Start the day")
+  tab.click("Pause")
+  for width in widths {
+    tab.resize(width, 568)
+    expect (width, tab.overflows_horizontally(css("dialog"))) == (width, false)
+  }
+}
