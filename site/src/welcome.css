@@ -4,6 +4,7 @@
   left: 50%;
   translate: -50%;
   display: grid;
+  grid-template-columns: minmax(0, 1fr);
   grid-auto-rows: max-content;
   justify-items: center;
   gap: 0.7rem;
@@ -16,12 +17,17 @@
 
 h2 { margin: 0; font-size: clamp(1.35rem, 5vw, 1.8rem); }
 p { margin: 0; }
+.segmented { flex-wrap: wrap; justify-content: center; max-width: 100%; }
 .outlook { margin-top: -0.3rem; font-style: italic; }
 .primary { min-height: 2.75rem; padding-inline: 2rem; font-size: 1.05rem; }
 
 /* On a phone the card would hide the whole sky, so it sits over the street. */
 @media (width < 40rem) {
   .welcome { top: auto; bottom: 1.1rem; }
+}
+
+@media (width < 23rem) {
+  .segmented button { padding-inline: 0.4rem; }
 }
 
 @media (height < 32rem) {
