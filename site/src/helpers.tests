@@ -35,6 +35,16 @@ pub fn finish_known_day() -> BrowserTab {
   tab
 }
 
+// Plays a day of drizzle in which four dogs fall at tick 246, just before a more surprising run of
+// cats. The mix holds at 50%, but the player swings to 20% and stays there.
+pub fn finish_day_chasing_dogs() -> BrowserTab {
+  tab = start_day(address: "/?rain=drizzle&storm=1596369")
+  wait(26s)
+  tab.type("Your forecast, in percent cats", "20")
+  wait(49s)
+  tab
+}
+
 // Looks for a coat around where a tick's animal should be, this many ticks into its fall. It tries
 // several points, since the animal spins, a bar may cross it, and the canvas may be a frame behind.
 pub fn species_seen(

@@ -1,5 +1,5 @@
 import test_tabs { css }
-import ../helpers { finish_known_day }
+import ../helpers { finish_day_chasing_dogs, finish_known_day }
 import ../rules/helpers as rule_helpers { stepped }
 import ../rules/storm { Spell }
 
@@ -18,6 +18,18 @@ test "each change and each chase is listed with its figures" with test_tabs {
     "3 dogs in a row, at 9:33 am. The mix held at 75% cats, but you swung to 45%. "
       + "The forecaster got as far as 52%.",
   ]
+}
+
+test "a chase of dogs is reported, though a streak of cats came right after" with test_tabs {
+  set_time_limit(180s)
+  tab = finish_day_chasing_dogs()
+  expect tab.texts(css(".figures .player")) == ["20.3 points"]
+  expect tab.texts(css(".figures div"))[3]
+    == "Lucky streaks chased 1 of 6 Runs that only looked like a change"
+  [chase] = tab.texts(css(".chases p")) else panic("there's one chase, and no praise")
+  expect chase.starts_with(
+    "4 dogs in a row, at 12:06 pm. The mix held at 50% cats, but you swung to 20%."
+  )
 }
 
 test "a broken run isn't said to be in a row" {
