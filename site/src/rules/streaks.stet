@@ -29,12 +29,28 @@ pub data Chase { tick: Tick, needle: Percent }
 pub fn find_streaks(storm: Storm) -> List<Streak> {
   var candidates = storm.spells().flat_map(spell => lopsided_runs(storm, spell))
   candidates.sort_with((one, other) => one.surprise() > other.surprise())
-  var streaks = List<Streak>()
-  for candidate in candidates {
-    if not streaks.any(streak => streak.overlaps(candidate)) { streaks.push(candidate) }
+  without_rivals(candidates).sorted_by(streak => streak.start)
+}
+
+// Keeps each run in turn, unless it gives way to one that's been kept already.
+fn without_rivals(runs: [Streak]) -> List<Streak> {
+  // A streak of one species never hides a streak of the other.
+  claim every run in runs {
+    any streak in result { stands_for(streak, run) }
   }
 
-  streaks.sorted_by(streak => streak.start)
+  var streaks = List<Streak>()
+  for run in runs {
+    if not streaks.any(streak => streak.overlaps(run)) { streaks.push(run) }
+  }
+
+  streaks
+}
+
+// Whether a streak is of a run's own species, and within two seconds of it. A run stands for
+// itself.
+spec fn stands_for(streak: Streak, run: Streak) -> Bool {
+  streak.species == run.species and streak.start < run.end + 20 and run.start < streak.end + 20
 }
 
 fn lopsided_runs(storm: Storm, spell: Spell) -> List<Streak> {

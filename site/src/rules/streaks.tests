@@ -91,11 +91,12 @@ fn slow_streaks(storm: Storm) -> List<(Streak, F64)> {
   found
 }
 
-fn are_close(one: Streak, other: Streak) -> Bool {
-  one.spell == other.spell and one.start < other.end + 20 and other.start < one.end + 20
+fn are_rivals(one: Streak, other: Streak) -> Bool {
+  is_close = one.spell == other.spell and one.start < other.end + 20 and other.start < one.end + 20
+  is_close and one.species == other.species
 }
 
-test "the streaks agree with a slow model, and of close ones the most surprising is kept" (
+test "the streaks agree with a slow model, and a run gives way only to one of its own species" (
   rain: Rain,
   seed: Seed,
 ) {
@@ -107,8 +108,8 @@ test "the streaks agree with a slow model, and of close ones the most surprising
   streaks = find_streaks(storm)
   kept = possible.filter(run => streaks.has(run.0))
   expect kept.size == streaks.size
-  expect streaks.all(streak => streaks.count(other => are_close(streak, other)) == 1)
+  expect streaks.all(streak => streaks.count(other => are_rivals(streak, other)) == 1)
   for (run, surprise) in possible {
-    expect kept.any(rival => are_close(run, rival.0) and rival.1 >= surprise)
+    expect kept.any(rival => are_rivals(run, rival.0) and rival.1 >= surprise)
   }
 }
