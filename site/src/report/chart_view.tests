@@ -1,5 +1,5 @@
 import test_tabs { BrowserTab, TestColor, css, wait }
-import ../helpers { finish_known_day }
+import ../helpers { finish_day_chasing_dogs, finish_known_day }
 
 with test_tabs
 
@@ -64,4 +64,14 @@ test "the chart draws each line and mark where the day put it" {
   // The first animal was a dog, and the second a cat.
   expect [5.5, 7.5].map(time => ink_at(tab, time, 104.5)) == ["paper", "cat"]
   expect [5.5, 7.5].map(time => ink_at(tab, time, -4.5)) == ["dog", "paper"]
+}
+
+test "a dog streak and a cat streak that are side by side are both marked" {
+  set_time_limit(180s)
+  tab = finish_day_chasing_dogs()
+  tab.resize(1280, 800, pixel_ratio: 2.0)
+  wait(200ms)
+  expect [250.0, 270.0].map(time => ink_at(tab, time, -6.6)) == ["streak", "paper"]
+  expect [250.0, 270.0].map(time => ink_at(tab, time, 106.6)) == ["paper", "streak"]
+  expect [250.0, 270.0].map(time => ink_at(tab, time, 97.0)) == ["chased", "paper"]
 }

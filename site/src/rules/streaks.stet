@@ -24,8 +24,8 @@ pub data Streak { spell: Spell, start: Tick, end: Tick, species: Species, alike:
 // The furthest that a streak drew the needle.
 pub data Chase { tick: Tick, needle: Percent }
 
-// The day's streaks, in order. Of any that are too close to tell apart, the most surprising is
-// kept.
+// The day's streaks, in order of their start. Of any of one species that are too close to tell
+// apart, the most surprising is kept.
 pub fn find_streaks(storm: Storm) -> List<Streak> {
   var candidates = storm.spells().flat_map(spell => lopsided_runs(storm, spell))
   candidates.sort_with((one, other) => one.surprise() > other.surprise())
@@ -41,7 +41,7 @@ fn without_rivals(runs: [Streak]) -> List<Streak> {
 
   var streaks = List<Streak>()
   for run in runs {
-    if not streaks.any(streak => streak.overlaps(run)) { streaks.push(run) }
+    if not streaks.any(streak => streak.rivals(run)) { streaks.push(run) }
   }
 
   streaks
@@ -89,8 +89,8 @@ fn Streak.surprise(self) -> F64 {
 // The tick at which a streak stops being blamed for the needle's moves.
 fn Streak.reach(self) -> Tick { min(@end + afterglow_ticks, @spell.end) }
 
-fn Streak.overlaps(self, other: Streak) -> Bool {
-  @start < other.reach() and other.start < @reach()
+fn Streak.rivals(self, other: Streak) -> Bool {
+  @species == other.species and @start < other.reach() and other.start < @reach()
 }
 
 // How far a needle is past the truth, toward the streak's species.

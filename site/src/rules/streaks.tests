@@ -52,15 +52,31 @@ test "dogs can be chased too" {
   expect streak.chase_in(stepped([(0, 80), (9, 40)])) == Chase { tick: 9, needle: 40 }
 }
 
+test "close streaks of the two species are both kept, in order, and each is judged by itself" {
+  streaks = find_streaks(storm_of([(0, 50)], ".dddd.cccccc"))
+  expect streaks.map(streak => (streak.species, streak.start, streak.size))
+    == [(:dog, 1, 4), (:cat, 6, 6)]
+
+  swings: List<List<(Int, Int)>> = [
+    [(0, 50), (4, 35)],
+    [(0, 50), (10, 80)],
+    [(0, 50), (4, 35), (10, 80)],
+  ]
+  expect swings.map(moves => streaks.map(streak => streak.chase_in(stepped(moves)) is not none))
+    == [[true, false], [false, true], [true, true]]
+}
+
 test "a streak's figures are those of the animals that fell" (rain: Rain, seed: Seed) {
   storm = Storm(rain, seed)
-  var free_from = 0
-  for streak in find_streaks(storm) {
+  streaks = find_streaks(storm)
+  for i, streak in streaks {
     run = storm.animals[streak.start..streak.end]
     expect streak.size == run.count(animal => animal is not none)
     expect streak.alike == run.count(animal => animal == some(streak.species))
-    expect streak.start >= free_from
-    free_from = streak.reach()
+    for earlier in streaks[..i] {
+      expect streak.start > earlier.start
+      if earlier.species == streak.species { expect streak.start >= earlier.reach() }
+    }
   }
 }
 
