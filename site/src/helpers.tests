@@ -17,32 +17,34 @@ pub fn start_day(address: Str = "/") -> BrowserTab {
   tab
 }
 
+// Plays a day through to its report. Each move is a tick and where the needle goes then.
+pub fn finish_day(address: Str, moves: [(Int, Int)] = []) -> BrowserTab {
+  tab = start_day(address: address)
+  var now = 0
+  for (tick, percent) in moves {
+    wait(100ms * (tick - now))
+    tab.type("Your forecast, in percent cats", "{percent}")
+    now = tick
+  }
+
+  wait(75s - 100ms * now)
+  tab
+}
+
 // Plays one known day through to its report. The true mix is 75% from tick 0, then 15% from 112,
 // 80% from 300, 20% from 442, 90% from 533 and 25% from 616. The player chases three dogs at tick
 // 96, is late for the first change, sleeps through the second, and follows the last two.
 //
 // The figures that the tests expect of this day were worked out apart from the page's code.
 pub fn finish_known_day() -> BrowserTab {
-  tab = start_day(address: "/?rain=downpour&storm=1")
-  var now = 0
-  for (tick, percent) in [(0, 75), (96, 45), (104, 75), (160, 15), (536, 90), (630, 25)] {
-    wait(100ms * (tick - now))
-    tab.type("Your forecast, in percent cats", "{percent}")
-    now = tick
-  }
-
-  wait(12s)
-  tab
+  moves = [(0, 75), (96, 45), (104, 75), (160, 15), (536, 90), (630, 25)]
+  finish_day("/?rain=downpour&storm=1", moves: moves)
 }
 
 // Plays a day of drizzle in which four dogs fall at tick 246, just before a more surprising run of
 // cats. The mix holds at 50%, but the player swings to 20% and stays there.
 pub fn finish_day_chasing_dogs() -> BrowserTab {
-  tab = start_day(address: "/?rain=drizzle&storm=1596369")
-  wait(26s)
-  tab.type("Your forecast, in percent cats", "20")
-  wait(49s)
-  tab
+  finish_day("/?rain=drizzle&storm=1596369", moves: [(260, 20)])
 }
 
 // Looks for a coat around where a tick's animal should be, this many ticks into its fall. It tries

@@ -1,5 +1,5 @@
 import test_tabs { css }
-import ../helpers { finish_day_chasing_dogs, finish_known_day }
+import ../helpers { finish_day, finish_day_chasing_dogs, finish_known_day }
 import ../rules/helpers as rule_helpers { stepped }
 import ../rules/storm { Spell }
 
@@ -30,6 +30,18 @@ test "a chase of dogs is reported, though a streak of cats came right after" wit
   expect chase.starts_with(
     "4 dogs in a row, at 12:06 pm. The mix held at 50% cats, but you swung to 20%."
   )
+}
+
+test "a needle that's never touched isn't praised for a steady hand" with test_tabs {
+  set_time_limit(180s)
+  tab = finish_day("/?rain=cloudburst&storm=1305033")
+  expect tab.texts(css(".chases p")) == ["You didn’t chase a single lucky streak."]
+}
+
+test "one that followed a change and chased nothing is" with test_tabs {
+  set_time_limit(180s)
+  tab = finish_day("/?rain=downpour&storm=1", moves: [(0, 75), (160, 15)])
+  expect tab.texts(css(".chases p")) == ["A steady hand. You didn’t chase a single lucky streak."]
 }
 
 test "a broken run isn't said to be in a row" {
