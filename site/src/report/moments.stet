@@ -90,8 +90,10 @@ pub view Chases(review: Review) {
 
   <section class="chases">
     <h3>"When it only seemed to"</h3>
-    if review.temptations.all(temptation => temptation.chase is none) {
+    if review.shows_steady_hand() {
       <p>"A steady hand. You didn’t chase a single lucky streak."</p>
+    } else if not review.has_chase() {
+      <p>"You didn’t chase a single lucky streak."</p>
     }
     <ul>
       for temptation in review.temptations key temptation.streak.start {

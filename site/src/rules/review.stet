@@ -80,6 +80,24 @@ pub fn Review.new(take round: Round) -> Review {
   Review { round, changes, temptations, errors }
 }
 
+pub fn Review.has_chase(self) -> Bool {
+  @temptations.any(temptation => temptation.chase is not none)
+}
+
+pub fn Review.shows_steady_hand(self) -> Bool {
+  // The praise is for a player who followed at least one change and chased nothing.
+  claim result
+    == ((any change in @changes { detects(@round.needles, change.shift) })
+      and every temptation in @temptations { not was_chased(temptation.streak, @round.needles) })
+
+  // Doing nothing earns none.
+  claim if result {
+    any needle in @round.needles { needle != @round.needles[0] }
+  }
+
+  not @has_chase()
+}
+
 // Whether `error` is a trace's average distance from the truth, to the nearest tenth of a point.
 spec fn is_error_of(error: Int, storm: Storm, trace: [Percent]) -> Bool {
   require trace.size == day_ticks
