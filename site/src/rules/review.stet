@@ -95,7 +95,7 @@ pub fn Review.shows_steady_hand(self) -> Bool {
     any needle in @round.needles { needle != @round.needles[0] }
   }
 
-  not @has_chase()
+  @changes.any(change => change.player is :followed(_, _)) and not @has_chase()
 }
 
 // Whether `error` is a trace's average distance from the truth, to the nearest tenth of a point.
