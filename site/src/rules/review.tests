@@ -61,6 +61,17 @@ test "the first animal of a new mix is part of the forecaster's reaction to it" 
   expect idle_change_at(:cloudburst, 2, 633).forecaster == :followed(633, 633)
 }
 
+test "copying the forecaster half a second late is excused if the next change cuts it short" {
+  // The forecaster needs 3.3 s for the change at 2:39 pm, and the next comes 1.3 s after that.
+  storm = Storm(:cloudburst, 1305033)
+  forecasts = played(storm, stepped([(0, 50)])).forecast_trace()
+  late = List.filled_by(day_ticks, tick => forecasts[max(tick - 5, 0)])
+  change = Review(played(storm, late)).changes[3]
+  expect (change.shift.start, change.shift.end) == (399, 445)
+  expect change.forecaster is :followed(432, _) and change.player == :stayed_behind
+  expect change.verdict == :excused
+}
+
 test "a player who copies the forecaster up to 1.5 s late is never slow" {
   set_time_limit(120s)
   for seed in 0..40 {
