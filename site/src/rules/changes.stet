@@ -81,6 +81,11 @@ pub fn Change.new(before: Spell, after: Spell, player: [Percent], forecaster: [P
   // Nobody is blamed for a change if their needle was never behind the forecaster's.
   claim if keeps_up(player, forecaster, result.shift) { result.verdict is not (:slow | :missed) }
 
+  // Nor if they copied the forecaster, up to 1.5 s late.
+  claim every delay in 0..=15 {
+    if copies(player, forecaster, result.shift, delay) { result.verdict is not (:slow | :missed) }
+  }
+
   // Nor if they began a second on the new side within 1.5 s of its detecting the change.
   claim if result.verdict is :slow | :missed and result.forecaster is :followed(theirs, _) {
     every first in after.start..=min(theirs + 15, after.end - 10) {
@@ -142,6 +147,13 @@ spec fn keeps_up(trace: [Percent], other: [Percent], shift: Shift) -> Bool {
   every tick in shift.start..shift.end {
     if shift.to > shift.from { trace[tick] >= other[tick] } else { trace[tick] <= other[tick] }
   }
+}
+
+// Whether one trace does what another did `delay` ticks earlier, until the next change.
+spec fn copies(trace: [Percent], other: [Percent], shift: Shift, delay: Int) -> Bool {
+  require trace.size == day_ticks and other.size == day_ticks and delay >= 0
+
+  every tick in shift.start + delay..shift.end { trace[tick] == other[tick - delay] }
 }
 
 // Whether a response is what the trace did. A reaction is timed from the first second that counts.

@@ -72,15 +72,15 @@ test "copying the forecaster half a second late is excused if the next change cu
   expect change.verdict == :excused
 }
 
-test "a player who copies the forecaster up to 1.5 s late is never slow" {
+test "a player who copies the forecaster up to 1.5 s late is never slow or missed" {
   set_time_limit(120s)
   for seed in 0..40 {
     round = played(Storm(:cloudburst, seed), stepped([(0, 50)]))
     (spells, forecasts) = (round.storm.spells(), round.forecast_trace())
-    for delay in [1, 5, 15] {
+    for delay in 0..=15 {
       late = List.filled_by(day_ticks, tick => forecasts[max(tick - delay, 0)])
       for i in 1..spells.size {
-        expect Change(spells[i - 1], spells[i], late, forecasts).verdict != :slow
+        expect Change(spells[i - 1], spells[i], late, forecasts).verdict is not (:slow | :missed)
       }
     }
   }
