@@ -44,6 +44,20 @@ test "one that followed a change and chased nothing is" with test_tabs {
   expect tab.texts(css(".chases p")) == ["A steady hand. You didn’t chase a single lucky streak."]
 }
 
+test "a change that left too little time is excused, and the note says why" with test_tabs {
+  set_time_limit(180s)
+  tab = finish_day("/?rain=cloudburst&storm=1305033")
+  tab.resize(1280, 800)
+  expect tab.texts(css(".changes tbody tr"))[3] == "4 2:39 pm 40% → 10% Not in time 3.3 s Excused"
+  expect tab.texts(css(".figures .player")) == ["28.0 points"]
+  expect tab.texts(css(".figures div"))[2]
+    == "Changes followed 0 of 7 3 missed, 3 in place, 1 excused"
+  expect tab.has_text(
+    css(".footnote"),
+    "at least 2.5 s before the next change or the end of the day",
+  )
+}
+
 test "a broken run isn't said to be in a row" {
   spell = Spell { start: 0, end: 100, mix: 15 }
   expect run_text(Streak { spell, start: 0, end: 20, species: :cat, alike: 4, size: 7 })

@@ -38,11 +38,11 @@ pub type Change {
 }
   // A change gets the one verdict that README.md's table gives it.
   claim every verdict: Verdict {
-    (@verdict == verdict) == is_earned(verdict, @player, @forecaster)
+    (@verdict == verdict) == is_earned(verdict, @player, @forecaster, @shift)
   }
 
 // The table in README.md, row by row.
-spec fn is_earned(verdict: Verdict, player: Response, forecaster: Response) -> Bool {
+spec fn is_earned(verdict: Verdict, player: Response, forecaster: Response, shift: Shift) -> Bool {
   match verdict {
     :ahead => player is :followed(yours, _)
       and (forecaster == :stayed_behind or (forecaster is :followed(theirs, _) and yours < theirs))
@@ -52,12 +52,15 @@ spec fn is_earned(verdict: Verdict, player: Response, forecaster: Response) -> B
     :slow => player is :followed(yours, arrival)
       and forecaster is :followed(theirs, _)
       and min(yours, arrival) - theirs > 15
-    :missed => player == :stayed_behind and forecaster is :followed(_, _)
+    :missed =>
+      player == :stayed_behind and forecaster is :followed(theirs, _) and shift.end - theirs >= 25
     :in_place => is_in_place(player)
       or (player is :followed(yours, arrival)
         and forecaster is :followed(theirs, _)
         and arrival <= theirs + 15 < yours)
-    :excused => player == :stayed_behind and forecaster is not :followed(_, _)
+    :excused => player == :stayed_behind
+      and (forecaster is not :followed(_, _)
+        or (forecaster is :followed(theirs, _) and shift.end - theirs < 25))
   }
 }
 
@@ -73,10 +76,10 @@ pub fn Change.new(before: Spell, after: Spell, player: [Percent], forecaster: [P
   claim describes(result.player, player, result.shift)
   claim describes(result.forecaster, forecaster, result.shift)
 
-  // A change is missed just when the forecaster detected it in time, and the player never got
-  // there.
+  // A change is missed just when the forecaster detected it with 2.5 s to go, and the player never
+  // got there.
   claim (result.verdict == :missed)
-    == (detects(forecaster, result.shift) and not arrives(player, result.shift))
+    == (detects_early(forecaster, result.shift) and not arrives(player, result.shift))
 
   // Nobody is blamed for a change if their needle was never behind the forecaster's.
   claim if keeps_up(player, forecaster, result.shift) { result.verdict is not (:slow | :missed) }
@@ -98,7 +101,19 @@ pub fn Change.new(before: Spell, after: Spell, player: [Percent], forecaster: [P
 
   shift = Shift { start: after.start, end: after.end, from: before.mix, to: after.mix }
   (yours, theirs) = (response_of(player, shift), response_of(forecaster, shift))
-  Change { shift, player: yours, forecaster: theirs, verdict: verdict_for(yours, theirs) }
+  if theirs is :followed(tick, _) {
+    // A needle that keeps up shares the forecaster's second on the new side.
+    prove if keeps_up(player, forecaster, shift) { is_over_from(player, shift, tick) }
+
+    // A copy has that second later, if there's time left for it.
+    prove every delay in 0..=15 {
+      if copies(player, forecaster, shift, delay) and tick + delay <= shift.end - 10 {
+        is_over_from(player, shift, tick + delay)
+      }
+    }
+  }
+
+  Change { shift, player: yours, forecaster: theirs, verdict: verdict_for(yours, theirs, shift) }
 }
 
 // The tick when the player followed the change, or else when the chance to had gone.
@@ -136,6 +151,13 @@ spec fn was_there(trace: [Percent], shift: Shift) -> Bool {
 
 pub spec fn detects(trace: [Percent], shift: Shift) -> Bool {
   not was_there(trace, shift) and any first in shift.start..=shift.end - 10 {
+    is_over_from(trace, shift, first) and has_moved_by(trace, shift, first)
+  }
+}
+
+// Whether it detects the change at least 2.5 s before the next one, or the end of the day.
+pub spec fn detects_early(trace: [Percent], shift: Shift) -> Bool {
+  not was_there(trace, shift) and any first in shift.start..=shift.end - 25 {
     is_over_from(trace, shift, first) and has_moved_by(trace, shift, first)
   }
 }
@@ -212,7 +234,7 @@ fn Shift.is_real_move(self, before: Percent, after: Percent) -> Bool {
 
 fn Shift.favors_new(self, needle: Percent) -> Bool { (needle - @to).abs() < (needle - @from).abs() }
 
-fn verdict_for(player: Response, forecaster: Response) -> Verdict {
+fn verdict_for(player: Response, forecaster: Response, shift: Shift) -> Verdict {
   match (player, forecaster) {
     (:followed(yours, arrival), :followed(theirs, _)) => {
       if yours < theirs { return :ahead }
@@ -224,7 +246,9 @@ fn verdict_for(player: Response, forecaster: Response) -> Verdict {
     (:followed(_, _), :stayed_behind) => :ahead
     (:followed(_, _), _) => :caught
     (:already_there | :drifted_over, _) => :in_place
-    (:stayed_behind, :followed(_, _)) => :missed
+    // A fair chance is the time to react after the forecaster, and then to stay.
+    (:stayed_behind, :followed(theirs, _)) if theirs + grace_ticks + hold_ticks <= shift.end =>
+      :missed
     (:stayed_behind, _) => :excused
   }
 }

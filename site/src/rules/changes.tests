@@ -27,10 +27,25 @@ test "a jump from the old mix to the new is timed from whichever tick it's made 
 }
 
 test "a change isn't missed unless the forecaster had it before the next one began" {
-  expect verdict_if_moved_at(700, 190) == :missed
   expect verdict_if_moved_at(700, 191) == :excused
   expect verdict_if_moved_at(700, 200) == :excused
   expect verdict_if_moved_at(150, 200) == :ahead
+}
+
+test "nor unless that left the player 2.5 s" {
+  expect verdict_if_moved_at(700, 175) == :missed
+  expect verdict_if_moved_at(700, 176) == :excused
+  expect verdict_if_moved_at(700, 190) == :excused
+  expect verdict_if_moved_at(190, 176) == :caught
+}
+
+test "the end of the day cuts a chance short as a change does" {
+  (before, after) = (Spell { start: 0, end: 600, mix: 80 }, Spell { start: 600, end: 720, mix: 20 })
+  verdicts = [695, 696].map(tick => {
+    Change(before, after, stepped([(0, 80)]), stepped([(0, 80), (tick, 20)])).verdict
+  })
+
+  expect verdicts == [:missed, :excused]
 }
 
 test "a forecaster that was already there has detected nothing" {

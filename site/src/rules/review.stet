@@ -1,5 +1,5 @@
 // Looks back over a finished day.
-import ./changes { Change, Shift, arrives, describes, detects }
+import ./changes { Change, Shift, arrives, describes, detects, detects_early }
 import ./round { Round }
 import ./storm { Storm }
 import ./streaks { Chase, Streak, find_streaks, was_chased }
@@ -35,8 +35,8 @@ pub type Review {
   claim every change in @changes {
     describes(change.forecaster, @round.forecast_trace(), change.shift)
   }
-  // A change is marked as missed just when the forecaster detected it before the next one began,
-  // and the player's needle didn't get there in that time.
+  // A change is marked as missed just when the forecaster detected it at least 2.5 s before the
+  // next one began, and the player's needle never got there.
   claim every change in @changes {
     (change.verdict == :missed) == was_missed(@round, change.shift)
   }
@@ -57,7 +57,7 @@ spec fn shift_after(storm: Storm, index: Int) -> Shift {
 }
 
 spec fn was_missed(round: Round, shift: Shift) -> Bool {
-  detects(round.forecast_trace(), shift) and not arrives(round.needles, shift)
+  detects_early(round.forecast_trace(), shift) and not arrives(round.needles, shift)
 }
 
 pub fn Review.new(take round: Round) -> Review {

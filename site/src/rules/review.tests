@@ -38,7 +38,7 @@ test "ranks run from the idle needle to the forecaster" {
 test "the forecaster is a worthy rival in every kind of rain" {
   set_time_limit(120s)
   rain = each(Rain.drizzle, Rain.downpour, Rain.cloudburst)
-  reviews = List.filled_by(30, seed => Review(played(Storm(rain, seed), stepped([(0, 50)]))))
+  reviews = List.filled_by(30, seed => idle_review(rain, seed))
   changes = reviews.flat_map(review => review.changes)
   detected = changes.count(change => change.forecaster is :followed(_, _))
   expect detected * 4 >= changes.size * 3
@@ -46,8 +46,12 @@ test "the forecaster is a worthy rival in every kind of rain" {
     <= reviews.sum(review => review.errors.idle) * 3
 }
 
+fn idle_review(rain: Rain, seed: Int) -> Review {
+  Review(played(Storm(rain, seed), stepped([(0, 50)])))
+}
+
 fn idle_change_at(rain: Rain, seed: Int, tick: Int) -> Change {
-  review = Review(played(Storm(rain, seed), stepped([(0, 50)])))
+  review = idle_review(rain, seed)
   review.changes.first_where(change => change.shift.start == tick) else panic("there's one then")
 }
 
@@ -59,6 +63,23 @@ test "the first animal of a new mix is part of the forecaster's reaction to it" 
 
   // From 10% to 35%. The forecaster was at 17%, and a cat took it to 27%.
   expect idle_change_at(:cloudburst, 2, 633).forecaster == :followed(633, 633)
+}
+
+test "a change that left 2.4 s after the forecaster's time is excused" {
+  review = idle_review(:cloudburst, 1990126)
+  change = review.changes[2]
+  expect (change.shift.start, change.shift.end) == (309, 309 + 28 + 24)  // It's at 1:09 pm.
+  expect change.forecaster is :followed(337, _) and change.verdict == :excused
+  expect [0, 4, 6].all(i => review.changes[i].verdict == :missed)
+}
+
+test "one that left exactly 2.5 s is missed" {
+  review = idle_review(:cloudburst, 1206139)
+  change = review.changes[1]
+  expect (change.shift.start, change.shift.end) == (223, 223 + 19 + 25)  // It's at 11:43 am.
+  expect change.forecaster is :followed(242, _) and change.verdict == :missed
+  expect verdicts(review).sorted_by(verdict => Int(verdict))
+    == [:missed, :missed, :missed, :missed, :in_place, :in_place, :in_place]
 }
 
 test "copying the forecaster half a second late is excused if the next change cuts it short" {
