@@ -1,5 +1,5 @@
 import test_tabs { css, wait }
-import ./helpers { finish_known_day, open_small, start_day }
+import ./helpers { finish_day, finish_known_day, open_small, start_day }
 
 with test_tabs
 
@@ -52,4 +52,24 @@ test "a day is kept as soon as it's over, while the sky is still clearing" {
   expect tab.texts(css(".time-left")) == ["0 s left"]
   tab.reload()
   expect tab.texts(css(".best")) == ["Your best: 31.0 points out"]
+}
+
+// Left at 50%, the needle is 16.6 points out in this storm.
+const link = "/?rain=cloudburst&storm=1206139"
+
+test "a storm from a link doesn't lower a best, or create one" {
+  set_time_limit(180s)
+  has_best = each(true, false)
+  earlier = open_small("/")
+  if has_best {
+    earlier.store(:local, "bests", `{"errors":{"cloudburst":200}}`)
+  }
+
+  earlier.close()
+
+  tab = finish_day(link)
+  expect tab.texts(css(".figures .player")) == ["16.6 points"]
+  expect not tab.is_visible("New best")
+  tab.reload()
+  expect tab.texts(css(".best")) == if has_best { ["Your best: 20.0 points out"] } else { [] }
 }
