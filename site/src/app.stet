@@ -3,6 +3,7 @@ import widgets/dialog
 import widgets/shortcuts
 import widgets/toasts
 import widgets/tooltips
+import ./bests
 import ./game
 import ./needle
 import ./report/report { Report }
@@ -19,6 +20,10 @@ claim never uses Storm.spells except [Review.new, Report]
 // Nothing else moves the day on or makes an animal's sound, so `play_step`'s claims cover them all.
 claim never uses Round.advance except [game.play_step]
 claim never uses sound.call except [game.play_step]
+
+// A storm from a link never changes a saved best.
+claim before bests.record(_, _) { game.is_dealt }
+claim never uses Storage.set except [bests.record]
 
 type Shortcut = pause | sound
 

@@ -20,6 +20,7 @@ var invitation = Invitation.read(router.query("rain"), router.query("storm"))
 pub var phase = Phase.welcome
 pub var rain = @invitation?.rain else Rain.downpour
 pub var seed: Seed = 0
+pub var is_dealt = false  // Otherwise a link named the day's storm.
 pub var round: Round? = none
 pub var review: Review? = none
 pub var ms_since_dusk = 0
@@ -38,8 +39,9 @@ pub live invited_seed: Seed? = if @invitation?.rain == @rain { @invitation?.seed
 pub fn choose(rain: Rain) { @rain = rain }
 
 pub fn start() {
+  @is_dealt = @invited_seed is none
   @seed = @invited_seed else deal_seed()
-  if @invited_seed is not none { @invitation = none }
+  if not @is_dealt { @invitation = none }
   @round = Round(Storm(@rain, @seed))
   @review = none
   @ms_since_dusk = 0
