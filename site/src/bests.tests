@@ -1,16 +1,33 @@
-import test_tabs { css, wait }
-import ./helpers { finish_day, finish_known_day, open_small, start_day }
+import test_tabs { BrowserTab, css, wait }
+import ./helpers { finish_day, open_small, start_day }
 
 with test_tabs
 
+// Left at 50%, the needle is 16.6 points out in this storm.
+const link = "/?rain=cloudburst&storm=1206139"
+const notice = "A storm from a link doesn’t count toward your best."
+
+// A test's random numbers are the same on every run, so the tab that's opened after this is always
+// dealt storm 1381063. Left at 50% in a downpour, the needle is then 26.2 points out.
+fn save_earlier(text: Str?) {
+  earlier = open_small("/")
+  earlier.store(:local, "bests", text)
+  earlier.close()
+}
+
+fn play(tab: BrowserTab, button: Str) {
+  tab.click(button)
+  wait(75s)
+}
+
+fn error_shown(tab: BrowserTab) -> Text { tab.texts(css(".figures .player"))[0] }
+
 test "a better day replaces the best for its own rain, and a worse one doesn't" {
   set_time_limit(180s)
-  (before, after, is_better) = each((195, "19.4", true), (120, "12.0", false))
-  earlier = open_small("/")
-  earlier.store(:local, "bests", "\{\"errors\":\{\"downpour\":{before}}}")
-  earlier.close()
-
-  tab = finish_known_day()
+  (before, after, is_better) = each((263, "26.2", true), (120, "12.0", false))
+  save_earlier("\{\"errors\":\{\"downpour\":{before}}}")
+  tab = finish_day("/")
+  expect error_shown(tab) == "26.2 points"
   expect tab.is_visible("New best") == is_better
   tab.visit("/")
   expect tab.texts(css(".best")) == ["Your best: {after} points out"]
@@ -20,25 +37,20 @@ test "a better day replaces the best for its own rain, and a worse one doesn't" 
 
 test "the first day is kept, even over something that can't be read" {
   set_time_limit(180s)
-  earlier = open_small("/")
-  earlier.store(:local, "bests", "raining")
-  earlier.close()
-
-  tab = finish_known_day()
+  save_earlier("raining")
+  tab = finish_day("/")
   expect not tab.is_visible("New best")
   tab.reload()
-  expect tab.texts(css(".best")) == ["Your best: 19.4 points out"]
+  expect tab.texts(css(".best")) == ["Your best: 26.2 points out"]
 }
 
 test "a day of drizzle is kept as the best in drizzle, and leaves the downpour's alone" {
   set_time_limit(180s)
-  earlier = open_small("/")
-  earlier.store(:local, "bests", `{"errors":{"downpour":900}}`)
-  earlier.close()
-
-  tab = start_day(address: "/?rain=drizzle&storm=1")
-  wait(75s)
-  error = tab.texts(css(".figures .player"))[0]
+  save_earlier(`{"errors":{"downpour":900}}`)
+  tab = open_small("/")
+  tab.click("Drizzle")
+  play(tab, "Start the day")
+  error = error_shown(tab)
   tab.click("Change the rain")
   expect tab.texts(css(".best")) == ["Your best: {error} out"]
   tab.click("Downpour")
@@ -47,29 +59,60 @@ test "a day of drizzle is kept as the best in drizzle, and leaves the downpour's
 
 test "a day is kept as soon as it's over, while the sky is still clearing" {
   set_time_limit(180s)
-  tab = start_day(address: "/?rain=downpour&storm=1")
+  save_earlier(none)
+  tab = start_day()
   wait(72s)
   expect tab.texts(css(".time-left")) == ["0 s left"]
   tab.reload()
-  expect tab.texts(css(".best")) == ["Your best: 31.0 points out"]
+  expect tab.texts(css(".best")) == ["Your best: 26.2 points out"]
 }
-
-// Left at 50%, the needle is 16.6 points out in this storm.
-const link = "/?rain=cloudburst&storm=1206139"
 
 test "a storm from a link doesn't lower a best, or create one" {
   set_time_limit(180s)
   has_best = each(true, false)
-  earlier = open_small("/")
-  if has_best {
-    earlier.store(:local, "bests", `{"errors":{"cloudburst":200}}`)
-  }
-
-  earlier.close()
-
+  if has_best { save_earlier(`{"errors":{"cloudburst":200}}`) }
   tab = finish_day(link)
-  expect tab.texts(css(".figures .player")) == ["16.6 points"]
-  expect not tab.is_visible("New best")
+  expect error_shown(tab) == "16.6 points"
+  expect tab.is_visible(notice) and not tab.is_visible("New best")
   tab.reload()
   expect tab.texts(css(".best")) == if has_best { ["Your best: 20.0 points out"] } else { [] }
+}
+
+test "another day after a link's is dealt, and counts" {
+  set_time_limit(240s)
+  tab = finish_day(link)
+  play(tab, "Another day")
+  error = error_shown(tab)
+  expect error != "16.6 points" and not tab.is_visible(notice)
+  tab.click("Change the rain")
+  expect tab.texts(css(".best")) == ["Your best: {error} out"]
+}
+
+test "so does a day of other rain than the link's, and only the link's welcome has the notice" {
+  set_time_limit(180s)
+  tab = open_small(link)
+  expect tab.is_visible(notice)
+  tab.click("Drizzle")
+  expect not tab.is_visible(notice)
+  play(tab, "Start the day")
+  error = error_shown(tab)
+  expect not tab.is_visible(notice)
+  tab.click("Change the rain")
+  expect tab.texts(css(".best")) == ["Your best: {error} out"]
+}
+
+test "a link that was set aside still doesn't count, or repeat the last day's new best" {
+  set_time_limit(240s)
+  save_earlier(`{"errors":{"drizzle":900}}`)
+  tab = open_small(link)
+  tab.click("Drizzle")
+  play(tab, "Start the day")
+  expect tab.is_visible("New best")
+  before = tab.stored(:local, "bests")
+
+  tab.click("Change the rain")
+  tab.click("Cloudburst")
+  play(tab, "Start the day")
+  expect tab.is_visible(notice) and not tab.is_visible("New best")
+  expect tab.stored(:local, "bests") == before
 }

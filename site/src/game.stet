@@ -26,12 +26,11 @@ pub var review: Review? = none
 pub var ms_since_dusk = 0
 pub var is_new_best = false
 
-// From the moment that a day is over, its score has counted, and it can't be paused or given up.
+// From the moment that a day is over, it can't be paused or given up, and a dealt one has counted.
 tested claim if @round is some(today) and today.is_over() {
   @phase is not (:playing | :paused)
     and @review is some(judged)
-    and bests.best_in(@rain) is some(best)
-    and best <= judged.errors.player
+    and if @is_dealt { bests.best_in(@rain) is some(best) and best <= judged.errors.player }
 }
 
 pub live invited_seed: Seed? = if @invitation?.rain == @rain { @invitation?.seed } else { none }
@@ -88,7 +87,7 @@ fn play_step(edit round: Round, ms: Size, percent: Percent) {
 }
 
 fn end_day(take review: Review) {
-  @is_new_best = bests.record(@rain, review.errors.player)
+  @is_new_best = @is_dealt and bests.record(@rain, review.errors.player)
   @review = review
   @phase = :clearing
 }

@@ -2,6 +2,9 @@ import test_tabs { css, wait }
 import ./helpers { open_small }
 import ./rules/storm { Storm }
 
+const greeting =
+  "You’ve been sent storm no. 42. A storm from a link doesn’t count toward your best."
+
 test "a link that's cut short or mistyped is ignored" {
   expect Invitation.read("drizzle", "42") == Invitation { rain: :drizzle, seed: 42 }
   expect Invitation.read("drizzle", none) is none and Invitation.read(none, "42") is none
@@ -11,7 +14,7 @@ test "a link that's cut short or mistyped is ignored" {
 
 test "a link plays its own storm, and the tallies count that storm's animals" with test_tabs {
   tab = open_small("/?rain=cloudburst&storm=42")
-  expect tab.texts(css(".outlook")) == ["You’ve been sent storm no. 42."]
+  expect tab.texts(css(".outlook")) == [greeting]
   tab.click("Start the day")
   wait(8s)
   shown = Storm(:cloudburst, 42).animals[..80].filter_map(animal => animal)
@@ -25,5 +28,5 @@ test "choosing other weather sets the link aside" with test_tabs {
   tab.click("Drizzle")
   expect tab.texts(css(".outlook")) == ["Long spells, and big changes."]
   tab.click("Cloudburst")
-  expect tab.texts(css(".outlook")) == ["You’ve been sent storm no. 42."]
+  expect tab.texts(css(".outlook")) == [greeting]
 }

@@ -27,6 +27,7 @@ p { margin: 0; }
 }
 
 @media (width < 23rem) {
+  .welcome { gap: 0.5rem; font-size: 0.9rem; }
   .segmented button { padding-inline: 0.4rem; }
 }
 

@@ -2,7 +2,7 @@
 import ./bests { best_in }
 import ./game
 import ./rules/storm { Rain }
-import ./wording { tenths }
+import ./wording { link_notice, tenths }
 
 table outlook(rain: Rain) -> Str {
   :drizzle    => "Long spells, and big changes."
@@ -24,7 +24,7 @@ pub view Welcome() {
     </div>
     <p class="outlook muted">
       if game.invited_seed is some(seed) {
-        "You’ve been sent storm no. {seed}."
+        "You’ve been sent storm no. {seed}. " <span>{link_notice}</span>
       } else {
         {outlook(game.rain)}
       }

@@ -9,6 +9,18 @@ test "the welcome isn't cut off on a narrow phone" {
   expect not tab.overflows_horizontally(css(".welcome"))
 }
 
+test "a link's notice and a best leave room for the start button on a small phone" {
+  tab = open_small("/?rain=cloudburst&storm=1999999")
+  tab.store(:local, "bests", `{"errors":{"cloudburst":200}}`)
+  (width, height) = each((320, 568), (844, 390))
+  tab.resize(width, height)
+  tab.reload()
+  expect tab.is_visible("Your best: 20.0 points out")
+  card = tab.bounding_box(css(".welcome"))
+  (title, button) = (tab.bounding_box(css(".welcome h2")), tab.bounding_box("Start the day"))
+  expect card.y <= title.y and button.y + button.height <= card.y + card.height
+}
+
 test "at every width, the cards hold their words and each rain's button is inside its card" {
   set_time_limit(120s)
   tab = open_small("/?rain=cloudburst&storm=1999999")

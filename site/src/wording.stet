@@ -1,6 +1,8 @@
 // Puts the game's numbers into words.
 import ./rules/units { Tick, first_hour, ticks_per_hour }
 
+pub const link_notice = "A storm from a link doesn’t count toward your best."
+
 pub fn time_of_day(tick: Tick) -> Text {
   hour = first_hour + tick / ticks_per_hour
   minutes = (tick % ticks_per_hour).zero_pad(2)

@@ -5,7 +5,7 @@ import widgets/toasts
 import ../game
 import ../invitation { Invitation }
 import ../rules/review { Review }
-import ../wording { tenths }
+import ../wording { link_notice, tenths }
 import ./bulletin { headline, outcome, verdict_counts }
 import ./chart_view { Chart }
 import ./moments { Changes, Chases }
@@ -36,6 +36,7 @@ pub view Report(review: Review) {
       <hgroup>
         <h2 tabindex="-1" autofocus>{headline(review.round.storm)}</h2>
         <p><strong>"{review.errors.rank().title}."</strong> " {outcome(review.errors)}"</p>
+        if not game.is_dealt { <p class="link-notice">{link_notice}</p> }
       </hgroup>
       <div class="row">
         <button class="primary" on.click={game.start()}>"Another day"</button>
