@@ -14,7 +14,7 @@ const label_color = "#6b6157"
 const grid_color = "#e4dac4"
 const cursor_color = "#a67c2e"
 const streak_color = "#f5d257"
-const chase_color = "#f8e6a6"
+const chase_color = "#d3c2f2"
 
 // `cursor` is the time that the replay is showing.
 pub fn draw_chart(pen: Pen, review: Review, cursor: F64) {

@@ -18,4 +18,4 @@ span::before { content: ""; box-sizing: content-box; width: 1.1rem; height: 3px;
 .forecaster::before { height: 2px; border-block: 5px solid #dbe3d2; background: var(--forecaster); }
 .late::before { height: 12px; background: #f1d2cb; }
 .streak::before { height: 8px; background: #f5d257; }
-.chased::before { width: 0.7rem; height: 18px; background: #f8e6a6; }
+.chased::before { width: 0.7rem; height: 18px; background: #d3c2f2; }

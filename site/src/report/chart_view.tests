@@ -10,7 +10,7 @@ const inks: List<(Text, TestColor)> = [
   ("forecaster", TestColor { r: 13, g: 133, b: 119 }),
   ("late", TestColor { r: 241, g: 210, b: 203 }),
   ("streak", TestColor { r: 245, g: 210, b: 87 }),
-  ("chased", TestColor { r: 248, g: 230, b: 166 }),
+  ("chased", TestColor { r: 211, g: 194, b: 242 }),
   ("cat", TestColor { r: 224, g: 123, b: 26 }),
   ("dog", TestColor { r: 63, g: 116, b: 201 }),
 ]
