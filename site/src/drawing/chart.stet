@@ -1,12 +1,14 @@
 // The chart of a day, which lays the player's trace over the truth and the forecaster's.
 import browser
-import ../rules/changes { Change, Verdict }
+import ../rules/changes { Change }
 import ../rules/review { Review, Temptation }
 import ../rules/round { Round }
 import ../rules/storm { Storm }
 import ../rules/units { Percent, Species, day_ticks, ticks_per_hour }
 import ../wording { time_of_day }
-import ./colors { cat_color, dog_color, forecaster_color, paper_color, player_color, truth_color }
+import ./colors {
+  cat_color, dog_color, forecaster_color, paper_color, player_color, truth_color, verdict_color,
+}
 import ./pen { Pen, fill_box, fill_circle, fit, outline, stroke_shape, write }
 import ./plot { Plot }
 
@@ -93,17 +95,13 @@ fn shade_lateness(pen: Pen, plot: Plot, change: Change, needles: [Percent]) {
   pen.move_to(plot.x(shift.start), plot.y(shift.to))
   for tick in shift.start..end { pen.line_to(plot.x(tick), plot.y(needles[tick])) }
   pen.line_to(plot.x(end), plot.y(shift.to))
-  pen.fill_style = "{player_color}26"
+  pen.fill_style = "{verdict_color(change.verdict)}26"
   pen.fill()
 }
 
-table color_of(verdict: Verdict) -> Str {
-  :slow or :missed => player_color
-  else             => truth_color
-}
-
 fn mark_change(pen: Pen, plot: Plot, change: Change, number: Int) {
-  (x, color, label) = (plot.x(change.shift.start), color_of(change.verdict), change.verdict.label)
+  (x, color, label) =
+    (plot.x(change.shift.start), verdict_color(change.verdict), change.verdict.label)
   pen.set_line_dash([2.0, 4.0])
   stroke_shape(pen, label_color, 1.0, "M{x} 20 V{plot.bottom}")
   pen.set_line_dash(List<F64>())

@@ -16,6 +16,12 @@ span::before { content: ""; box-sizing: content-box; width: 1.1rem; height: 3px;
 .truth::before { background: var(--ink); }
 .player::before { background: var(--player); }
 .forecaster::before { height: 2px; border-block: 5px solid #dbe3d2; background: var(--forecaster); }
-.late::before { height: 12px; background: #f1d2cb; }
+
+.late::before {
+  height: 10px;
+  border: 1px solid;
+  background: color-mix(in srgb, currentColor 15%, transparent);
+}
+
 .streak::before { height: 8px; background: #f5d257; }
 .chased::before { width: 0.7rem; height: 18px; background: #d3c2f2; }

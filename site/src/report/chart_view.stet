@@ -1,8 +1,10 @@
 // The chart of the day, and its key.
 import browser
 import ../drawing/chart { draw_chart }
+import ../drawing/colors { verdict_color }
 import ../drawing/pen { keep_drawn }
 import ../drawing/plot { Plot }
+import ../rules/changes { Verdict }
 import ../rules/review { Review }
 import ./replay
 
@@ -26,7 +28,9 @@ pub view Chart(review: Review) {
       <span class="truth">"True share of cats"</span>
       <span class="player">"You"</span>
       <span class="forecaster">"Forecaster, and its 80% range"</span>
-      <span class="late">"Slow or missed"</span>
+      for verdict in [Verdict.slow, Verdict.missed] {
+        <span class="late" style.color={verdict_color(verdict)}>{verdict.label}</span>
+      }
       <span class="streak">"Lucky streak"</span>
       <span class="chased">"Chased"</span>
     </figcaption>

@@ -8,7 +8,10 @@ const inks: List<(Text, TestColor)> = [
   ("truth", TestColor { r: 43, g: 37, b: 48 }),
   ("player", TestColor { r: 200, g: 30, b: 74 }),
   ("forecaster", TestColor { r: 13, g: 133, b: 119 }),
-  ("late", TestColor { r: 241, g: 210, b: 203 }),
+  ("amber", TestColor { r: 156, g: 87, b: 0 }),
+  ("green", TestColor { r: 44, g: 112, b: 40 }),
+  ("slow", TestColor { r: 234, g: 218, b: 191 }),
+  ("missed", TestColor { r: 241, g: 210, b: 203 }),
   ("streak", TestColor { r: 245, g: 210, b: 87 }),
   ("chased", TestColor { r: 211, g: 194, b: 242 }),
   ("cat", TestColor { r: 224, g: 123, b: 26 }),
@@ -43,15 +46,25 @@ test "the chart draws each line and mark where the day put it" {
   // During the missed change, the three lines are well apart.
   expect [80.0, 68.0, 15.0].map(percent => ink_at(tab, 361.0, percent))
     == ["truth", "forecaster", "player"]
-  expect [30.0, 8.0].map(percent => ink_at(tab, 361.0, percent)) == ["late", "paper"]
+  expect [30.0, 8.0].map(percent => ink_at(tab, 361.0, percent)) == ["missed", "paper"]
 
   // The slow change is shaded until the player followed it, and the one that was caught isn't.
-  expect [150.0, 170.0].map(time => ink_at(tab, time, 68.0)) == ["late", "paper"]
+  expect [150.0, 170.0].map(time => ink_at(tab, time, 68.0)) == ["slow", "paper"]
   expect ink_at(tab, 619.0, 29.0) == "paper"
 
-  // The numbers above the slow change and the missed one are red, and the rest are black.
-  badges = [112.0, 300.0, 442.0, 533.0, 616.0].map(time => ink_at(tab, time - 5.5, 112.3))
-  expect badges == ["player", "player", "truth", "truth", "truth"]
+  // The changes were slow, missed, in place, ahead and caught. Each one's number has the same color
+  // as its number and its verdict in the table.
+  changes = [112.0, 300.0, 442.0, 533.0, 616.0]
+  expect changes.map(time => ink_at(tab, time - 5.5, 112.3))
+    == ["amber", "player", "truth", "green", "green"]
+  for i, time in changes {
+    (seen, row) = (pixel_at(tab, time - 5.5, 112.3), ".changes tbody tr:nth-child({i + 1})")
+    color = "rgb({seen.r}, {seen.g}, {seen.b})"
+    expect tab.attribute(css("{row} .numeral"), "style") == "background-color: {color};"
+    expect tab.attribute(css("{row} .badge"), "style") == "color: {color};"
+  }
+
+  expect tab.texts(css("figcaption span"))[3..] == ["Slow", "Missed", "Lucky streak", "Chased"]
 
   // Before any animal has fallen, the forecaster's range is from 14% to 86%.
   is_shaded = [12.0, 16.0, 84.0, 88.0].map(percent => pixel_at(tab, 2.0, percent).a > 0)

@@ -13,6 +13,7 @@ li {
 }
 
 .changes :global(:is(tr, th, td)) { background: none; }
+.badge { background: color-mix(in srgb, currentColor 12%, transparent); }
 .footnote { max-width: none; margin-top: 0.6rem; color: var(--muted-foreground); font-size: 0.82rem; }
 
 .numeral {
@@ -20,7 +21,6 @@ li {
   width: 1.2rem;
   margin-right: 0.2rem;
   border-radius: 50%;
-  background: var(--ink);
   color: var(--paper);
   font-size: 0.72rem;
   line-height: 1.2rem;

@@ -2,6 +2,7 @@
 import fields
 import icons { Icon }
 import extra/data_table
+import ../drawing/colors { verdict_color }
 import ../rules/changes { Change, Response, Shift, Verdict }
 import ../rules/review { Review }
 import ../rules/streaks { Chase, Streak }
@@ -42,13 +43,6 @@ fn response_text(response: Response, shift: Shift) -> Text {
   }
 }
 
-table tone(verdict: Verdict) -> Literal {
-  :ahead or :caught     => "success"
-  :slow                 => "warning"
-  :missed               => "danger"
-  :in_place or :excused => "neutral"
-}
-
 pub view Changes(changes: List<Change>) {
   live columns = [
     data_table.column("time", "Change", sortable: false),
@@ -65,9 +59,12 @@ pub view Changes(changes: List<Change>) {
     <h3>"When the weather turned"</h3>
     <data_table.Table table={@table} label="Changes in the mix">
       view cell(row, field) {
+        color = verdict_color(row.verdict)
         match field {
-          "time" => <span><b class="numeral">"{row.index + 1}"</b> " {row.time}"</span>
-          "verdict" => <span class="badge {tone(row.verdict)}">{row.verdict.label}</span>
+          "time" => <span>
+            <b class="numeral" style.background-color={color}>"{row.index + 1}"</b> " {row.time}"
+          </span>
+          "verdict" => <span class="badge" style.color={color}>{row.verdict.label}</span>
           "actions" => {
             change = changes[row.index]
             <ClipButton what="change" start={change.shift.start} end={change.lag_end()}/>
