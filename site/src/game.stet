@@ -30,7 +30,9 @@ pub var is_new_best = false
 tested claim if @round is some(today) and today.is_over() {
   @phase is not (:playing | :paused)
     and @review is some(judged)
-    and if @is_dealt { bests.best_in(@rain) is some(best) and best <= judged.errors.player }
+    and if @is_dealt {
+      bests.best_in(@rain) is some(best) and best <= judged.errors.player
+    }
 }
 
 pub live invited_seed: Seed? = if @invitation?.rain == @rain { @invitation?.seed } else { none }

@@ -78,7 +78,7 @@ pub view Changes(changes: List<Change>) {
       "then stayed a second. Slow is reaching that side more than 1.5 s after the forecaster’s "
       "time. A change is only missed if the forecaster’s time left at least 2.5 s before the next "
       "change or the end of the day: 1.5 s to react, and the second to stay. If it left less, or "
-      "the forecaster has no time, you’re excused."
+      "the forecaster didn’t catch the change, you’re excused."
     </p>
   </section>
 }
