@@ -25,7 +25,7 @@ test "a chase of dogs is reported, though a streak of cats came right after" wit
   tab = finish_day_chasing_dogs()
   expect tab.texts(css(".figures .player")) == ["20.3 points"]
   expect tab.texts(css(".figures div"))[3]
-    == "Lucky streaks chased 1 of 6 Runs that only looked like a change"
+    == "Lucky streaks chased 1 of 6 The forecaster chased 2 Runs that only looked like a change"
   [chase] = tab.texts(css(".chases p")) else panic("there's one chase, and no praise")
   expect chase.starts_with(
     "4 dogs in a row, at 12:06 pm. The mix held at 50% cats, but you swung to 20%."
@@ -52,6 +52,8 @@ test "a change that left too little time is excused, and the note says why" with
   expect tab.texts(css(".figures .player")) == ["28.0 points"]
   expect tab.texts(css(".figures div"))[2]
     == "Changes followed 0 of 7 3 missed, 3 in place, 1 excused"
+  expect tab.texts(css(".figures div"))[3]
+    == "Lucky streaks chased 0 of 19 The forecaster chased 5 Runs that only looked like a change"
   expect tab.has_text(
     css(".footnote"),
     "at least 2.5 s before the next change or the end of the day",

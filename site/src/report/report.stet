@@ -58,7 +58,6 @@ pub view Report(review: Review) {
 
 view Figures(review: Review) {
   live followed = review.changes.count(change => change.player is :followed(_, _))
-  live chased = review.temptations.count(temptation => temptation.chase is not none)
 
   <dl class="figures">
     <div>
@@ -81,7 +80,8 @@ view Figures(review: Review) {
     </div>
     <div>
       <dt>"Lucky streaks chased"</dt>
-      <dd>"{@chased} of {review.temptations.size}"</dd>
+      <dd>"{review.player_chases()} of {review.temptations.size}"</dd>
+      <dd>"The forecaster chased {review.forecaster_chases()}"</dd>
       <dd>"Runs that only looked like a change"</dd>
     </div>
   </dl>

@@ -17,7 +17,7 @@ test "the front page has the day's figures, and shares its storm" {
     "Your average error 19.4 points Left at 50%, it would be 31.0",
     "The forecaster’s 12.8 points It saw only what you saw",
     "Changes followed 3 of 5 1 ahead, 1 caught, 1 slow, 1 missed, 1 in place",
-    "Lucky streaks chased 1 of 7 Runs that only looked like a change",
+    "Lucky streaks chased 1 of 7 The forecaster chased 5 Runs that only looked like a change",
   ]
   expect not tab.overflows_horizontally(css("html"))
 

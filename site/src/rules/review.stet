@@ -5,7 +5,8 @@ import ./storm { Storm }
 import ./streaks { Chase, Streak, find_streaks, was_chased }
 import ./units { Percent, day_ticks }
 
-pub data Temptation { streak: Streak, chase: Chase? }
+// `chase` is the player's.
+pub data Temptation { streak: Streak, chase: Chase?, fooled_forecaster: Bool }
 
 // How far each needle was from the truth on average, in tenths of a point. `idle` is for a needle
 // that's left at 50% all day.
@@ -47,6 +48,10 @@ pub type Review {
   claim every temptation in @temptations {
     (temptation.chase is not none) == was_chased(temptation.streak, @round.needles)
   }
+  // The forecaster's needle gets the same test.
+  claim every temptation in @temptations {
+    temptation.fooled_forecaster == was_chased(temptation.streak, @round.forecast_trace())
+  }
 
 // A storm's spells have no gaps, so the end of the new spell is the start of the next change.
 spec fn shift_after(storm: Storm, index: Int) -> Shift {
@@ -68,8 +73,10 @@ pub fn Review.new(take round: Round) -> Review {
   forecasts = round.forecast_trace()
   changes =
     List.filled_by(spells.size - 1, i => Change(spells[i], spells[i + 1], round.needles, forecasts))
-  temptations = find_streaks(round.storm)
-    .map(streak => { Temptation { streak, chase: streak.chase_in(round.needles) } })
+  temptations = find_streaks(round.storm).map(streak => {
+    fooled_forecaster = streak.chase_in(forecasts) is not none
+    Temptation { streak, chase: streak.chase_in(round.needles), fooled_forecaster }
+  })
 
   errors = Errors {
     player: average_error(round.storm, round.needles),
@@ -78,6 +85,14 @@ pub fn Review.new(take round: Round) -> Review {
   }
 
   Review { round, changes, temptations, errors }
+}
+
+pub fn Review.player_chases(self) -> Size {
+  @temptations.count(temptation => temptation.chase is not none)
+}
+
+pub fn Review.forecaster_chases(self) -> Size {
+  @temptations.count(temptation => temptation.fooled_forecaster)
 }
 
 pub fn Review.has_chase(self) -> Bool {

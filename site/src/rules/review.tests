@@ -106,3 +106,12 @@ test "a player who copies the forecaster up to 1.5 s late is never slow or misse
     }
   }
 }
+
+test "the forecaster's chases are counted apart from the player's" {
+  review = idle_review(:downpour, 1381063)
+  expect (review.player_chases(), review.forecaster_chases(), review.temptations.size) == (0, 7, 12)
+
+  // A player who copies its needle has chased just what it did.
+  copied = Review(played(review.round.storm, review.round.forecast_trace()))
+  expect (copied.player_chases(), copied.forecaster_chases()) == (7, 7)
+}
