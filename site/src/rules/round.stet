@@ -44,6 +44,17 @@ pub proof fn cannot_peek(one: Round, other: Round, tick: Int) {
 
 pub fn Round.new(take storm: Storm) -> Round { Round { storm } }
 
+// Plays a whole day over again, from the log of the player's needle.
+pub fn Round.replay(take storm: Storm, needles: [Percent]) -> Round {
+  require needles.size == day_ticks
+  claim identical(result.storm, old storm) and result.needles == needles
+  claim result.elapsed_ms == day_ms
+
+  var round = Round(storm)
+  for needle in needles { round.advance(ms_per_tick, needle) }
+  round
+}
+
 pub fn Round.is_over(self) -> Bool {
   // By the evening, no animal has been left out of the count.
   claim if result {
