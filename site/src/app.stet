@@ -4,6 +4,7 @@ import widgets/shortcuts
 import widgets/toasts
 import widgets/tooltips
 import ./bests
+import ./dealer { Dealer, RandomDealer }
 import ./game
 import ./needle
 import ./report/report { Report }
@@ -24,6 +25,8 @@ claim never uses sound.call except [game.play_step]
 // A storm from a link never changes a saved best.
 claim before bests.record(_, _) { game.is_dealt }
 claim never uses Storage.set except [bests.record]
+
+with Dealer = RandomDealer {}
 
 type Shortcut = pause | sound
 

@@ -1,11 +1,12 @@
 // The state of the game, from the welcome to the evening's report.
 import router
 import ./bests
+import ./dealer { Dealer }
 import ./invitation { Invitation }
 import ./needle
 import ./rules/review { Review }
 import ./rules/round { Round }
-import ./rules/storm { Rain, Seed, Storm, deal_seed }
+import ./rules/storm { Rain, Seed, Storm }
 import ./rules/units { Percent, Species, ms_per_tick }
 import ./sound
 
@@ -41,7 +42,7 @@ pub fn choose(rain: Rain) { @rain = rain }
 
 pub fn start() {
   @is_dealt = @invited_seed is none
-  @seed = @invited_seed else deal_seed()
+  @seed = @invited_seed else Dealer.deal()
   if not @is_dealt { @invitation = none }
   @round = Round(Storm(@rain, @seed))
   @review = none

@@ -1,6 +1,15 @@
 // Steps that the page tests share.
 import test_tabs { BoundingBox, BrowserTab, open_blank_tab, wait }
+import ./dealer { Dealer }
+import ./rules/storm { Seed }
 import ./rules/units { Species }
+
+// Deals these storms, in order.
+pub shared data StackedDeck { seeds: List<Seed> }
+
+pub StackedDeck is Dealer {
+  fn deal(edit self) -> Seed { @seeds.remove(0) }
+}
 
 // At ten frames a second each frame is one tick. A small window is much quicker to paint.
 pub fn open_small(address: Str) -> BrowserTab {
@@ -20,6 +29,12 @@ pub fn start_day(address: Str = "/") -> BrowserTab {
 // Plays a day through to its report. Each move is a tick and where the needle goes then.
 pub fn finish_day(address: Str, moves: [(Int, Int)] = []) -> BrowserTab {
   tab = start_day(address: address)
+  play_out(tab, moves: moves)
+  tab
+}
+
+// Does the same for a day that has just been started.
+pub fn play_out(tab: BrowserTab, moves: [(Int, Int)] = []) {
   var now = 0
   for (tick, percent) in moves {
     wait(100ms * (tick - now))
@@ -28,7 +43,6 @@ pub fn finish_day(address: Str, moves: [(Int, Int)] = []) -> BrowserTab {
   }
 
   wait(75s - 100ms * now)
-  tab
 }
 
 // Plays one known day through to its report. The true mix is 75% from tick 0, then 15% from 112,
