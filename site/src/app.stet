@@ -3,6 +3,7 @@ import widgets/dialog
 import widgets/shortcuts
 import widgets/toasts
 import widgets/tooltips
+import ./almanac/archive
 import ./bests
 import ./dealer { Dealer, RandomDealer }
 import ./game
@@ -24,7 +25,11 @@ claim never uses sound.call except [game.play_step]
 
 // A storm from a link never changes a saved best.
 claim before bests.record(_, _) { game.is_dealt }
-claim never uses Storage.set except [bests.record]
+claim never uses Storage.set except [bests.record, archive.enter]
+
+// Only a dealt day is entered in the almanac, and only as it ends.
+claim before archive.enter(_, _) { game.is_dealt }
+claim never uses archive.enter except [game.end_day]
 
 with Dealer = RandomDealer {}
 

@@ -1,9 +1,11 @@
 // The state of the game, from the welcome to the evening's report.
 import router
+import ./almanac/archive
 import ./bests
 import ./dealer { Dealer }
 import ./invitation { Invitation }
 import ./needle
+import ./rules/entry { Entry }
 import ./rules/review { Review }
 import ./rules/round { Round }
 import ./rules/storm { Rain, Seed, Storm }
@@ -26,6 +28,7 @@ pub var round: Round? = none
 pub var review: Review? = none
 pub var ms_since_dusk = 0
 pub var is_new_best = false
+pub var is_lost = false  // The day belongs in the almanac, but the browser wouldn't save it.
 
 // From the moment that a day is over, it can't be paused or given up, and a dealt one has counted.
 tested claim if @round is some(today) and today.is_over() {
@@ -91,6 +94,8 @@ fn play_step(edit round: Round, ms: Size, percent: Percent) {
 
 fn end_day(take review: Review) {
   @is_new_best = @is_dealt and bests.record(@rain, review.errors.player)
+  entry = Entry { seed: @seed, needles: review.round.needles }
+  @is_lost = @is_dealt and not archive.enter(@rain, entry)
   @review = review
   @phase = :clearing
 }

@@ -37,6 +37,11 @@ pub view Report(review: Review) {
         <h2 tabindex="-1" autofocus>{headline(review.round.storm)}</h2>
         <p><strong>"{review.errors.rank().title}."</strong> " {outcome(review.errors)}"</p>
         if not game.is_dealt { <p class="link-notice">{link_notice}</p> }
+        if game.is_lost {
+          <p class="lost-notice" role="alert">
+            "This browser wouldn’t save the day, so it couldn’t be kept in your almanac."
+          </p>
+        }
       </hgroup>
       <div class="row">
         <button class="primary" on.click={game.start()}>"Another day"</button>

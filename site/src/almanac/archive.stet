@@ -1,0 +1,19 @@
+// The almanac's days, as the browser keeps them. They're in its local storage, where a save is over
+// at once, so even a reload on a day's last frame can't lose it.
+import ../rules/entry { Entry }
+import ../rules/ledger { Ledger, prefix_of }
+import ../rules/storm { Rain }
+
+// It's read afresh each time, since another tab may have entered a day.
+fn ledger_of(rain: Rain) -> Ledger { Ledger(rain, Storage.keys(:local)) }
+
+// Returns false if the browser wouldn't save the day.
+pub fn enter(rain: Rain, entry: Entry) -> Bool {
+  // It leaves the bests and the other rains alone.
+  claim before Storage.set(_, key, _) { key.starts_with(prefix_of(rain)) }
+
+  if not Storage.set(:local, ledger_of(rain).next_key(entry.seed), entry.write()) { return false }
+  ledger = ledger_of(rain)
+  for place in ledger.dropped() { _ = Storage.set(:local, place.key, none) }
+  true
+}
