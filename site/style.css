@@ -56,5 +56,13 @@ canvas { display: block; width: 100%; height: 100%; }
   box-shadow: 0 10px 36px rgb(0 0 0 / 0.4);
 }
 
+.report, .almanac {
+  display: grid;
+  grid-template-columns: minmax(0, 1fr);
+  gap: 1.1rem;
+  margin-bottom: 2rem;
+  padding: 1rem clamp(0.9rem, 2.5vw, 2rem) 2rem;
+}
+
 /* The blur keeps a pause from being used to count the sky at leisure. */
 dialog::backdrop { backdrop-filter: blur(28px) grayscale(1); background: rgb(44 34 72 / 0.6); }

@@ -3,12 +3,15 @@ import widgets/dialog
 import widgets/shortcuts
 import widgets/toasts
 import widgets/tooltips
+import ./almanac/almanac
+import ./almanac/almanac_view { Almanac }
 import ./almanac/archive
 import ./bests
 import ./dealer { Dealer, RandomDealer }
 import ./game
 import ./needle
 import ./report/report { Report }
+import ./rules/entry { Entry }
 import ./rules/review { Review }
 import ./rules/round { Round }
 import ./rules/storm { Storm }
@@ -20,7 +23,9 @@ import ./stage { Stage }
 claim never uses Storm.spells except [Review.new, Report]
 
 // Nothing else moves the day on or makes an animal's sound, so `play_step`'s claims cover them all.
-claim never uses Round.advance except [game.play_step]
+// A saved day is played over in a round of its own, and only for the almanac.
+claim never uses Round.advance except [game.play_step, Entry.review]
+claim never uses Entry.review except [archive.days_in]
 claim never uses sound.call except [game.play_step]
 
 // A storm from a link never changes a saved best.
@@ -43,7 +48,7 @@ const commands = [
 var listener = shortcuts.Listener()
 
 fn press(event: KeyEvent) {
-  if game.phase is :welcome | :playing | :clearing { needle.press(event) }
+  if game.phase is :welcome | :playing | :clearing and not almanac.is_open { needle.press(event) }
   if event.repeat { return }
   shortcut = @listener.press(event, commands) else return
   match shortcut {
@@ -78,7 +83,9 @@ view Page() {
         <Icon name={if sound.is_on { icons.volume_2 } else { icons.volume_x }}/>
       </button>
     </header>
-    if game.phase == :finished and game.review is some(review) {
+    if almanac.is_open {
+      <Almanac/>
+    } else if game.phase == :finished and game.review is some(review) {
       <Report review={review}/>
     } else {
       <Stage/>

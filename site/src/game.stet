@@ -5,6 +5,7 @@ import ./bests
 import ./dealer { Dealer }
 import ./invitation { Invitation }
 import ./needle
+import ./report/replay
 import ./rules/entry { Entry }
 import ./rules/review { Review }
 import ./rules/round { Round }
@@ -96,6 +97,7 @@ fn end_day(take review: Review) {
   @is_new_best = @is_dealt and bests.record(@rain, review.errors.player)
   entry = Entry { seed: @seed, needles: review.round.needles }
   @is_lost = @is_dealt and not archive.enter(@rain, entry)
+  replay.rewind(review)
   @review = review
   @phase = :clearing
 }

@@ -19,7 +19,9 @@ h2 { margin: 0; font-size: clamp(1.35rem, 5vw, 1.8rem); }
 p { margin: 0; }
 .segmented { flex-wrap: wrap; justify-content: center; max-width: 100%; }
 .outlook { margin-top: -0.3rem; font-style: italic; }
-.primary { min-height: 2.75rem; padding-inline: 2rem; font-size: 1.05rem; }
+.row { --gap: 0.5rem; justify-content: center; }
+.row button { min-height: 2.75rem; }
+.primary { padding-inline: 2rem; font-size: 1.05rem; }
 
 /* On a phone the card would hide the whole sky, so it sits over the street. */
 @media (width < 40rem) {
@@ -29,6 +31,7 @@ p { margin: 0; }
 @media (width < 23rem) {
   .welcome { gap: 0.5rem; font-size: 0.9rem; }
   .segmented button { padding-inline: 0.4rem; }
+  .row button { padding-inline: 0.6rem; }
 }
 
 @media (height < 32rem) {

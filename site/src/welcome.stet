@@ -1,4 +1,5 @@
 // The card that explains the game and starts it.
+import ./almanac/almanac
 import ./bests { best_in }
 import ./game
 import ./rules/storm { Rain }
@@ -32,7 +33,10 @@ pub view Welcome() {
     if best_in(game.rain) is some(best) {
       <p class="best badge">"Your best: {tenths(best)} points out"</p>
     }
-    <button class="primary" autofocus on.click={game.start()}>"Start the day"</button>
+    <div class="row">
+      <button class="primary" autofocus on.click={game.start()}>"Start the day"</button>
+      <button id="open-almanac" on.click={almanac.open()}>"Almanac"</button>
+    </div>
     <small class="muted">"Move the mouse, drag, or hold ← →. A day takes 72 seconds."</small>
   </section>
 }

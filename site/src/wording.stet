@@ -10,4 +10,4 @@ pub fn time_of_day(tick: Tick) -> Text {
 }
 
 // Errors are kept in tenths of a point, and a tick is a tenth of a second.
-pub fn tenths(count: Int) -> Text { (F64(count) / 10.0).to_fixed(1) }
+pub fn tenths(count: Int) -> Text { (F64(count) / 10.0).to_fixed(1).replace("-", "−") }

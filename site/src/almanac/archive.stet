@@ -1,7 +1,8 @@
 // The almanac's days, as the browser keeps them. They're in its local storage, where a save is over
 // at once, so even a reload on a day's last frame can't lose it.
 import ../rules/entry { Entry }
-import ../rules/ledger { Ledger, prefix_of }
+import ../rules/ledger { Ledger, Place, prefix_of }
+import ../rules/score { Score }
 import ../rules/storm { Rain }
 
 // It's read afresh each time, since another tab may have entered a day.
@@ -16,4 +17,15 @@ pub fn enter(rain: Rain, entry: Entry) -> Bool {
   ledger = ledger_of(rain)
   for place in ledger.dropped() { _ = Storage.set(:local, place.key, none) }
   true
+}
+
+pub data Day { place: Place, entry: Entry, score: Score }
+
+// A rain's days, oldest first, without any that can't be read.
+pub fn days_in(rain: Rain) -> List<Day> {
+  ledger = ledger_of(rain)
+  ledger.kept().filter_map(place => {
+    entry = try Entry.read(try Storage.get(:local, place.key))
+    some(Day { place, entry, score: Score(entry.review(rain)) })
+  })
 }

@@ -1,4 +1,5 @@
 // Which moment of the finished day is being looked at.
+import ../rules/review { Review }
 import ../rules/units { Tick, day_ticks, ms_per_tick, ticks_per_second }
 
 // A clip begins this long before the moment that it's about, and runs on for as long after.
@@ -16,6 +17,11 @@ pub live tick: Tick = @time.to_int_clamped(0, day_ticks - 1)
 pub fn seek(time: F64) {
   @time = time.clamp(0.0, F64(day_ticks))
   stop()
+}
+
+// A paper opens on the first change, since the sky is still empty at the start of the day.
+pub fn rewind(review: Review) {
+  seek(F64(review.changes.first()?.shift.start else day_ticks))
 }
 
 pub fn stop() { @stop_time = 0.0 }

@@ -29,9 +29,6 @@ fn draw(pen: Pen, round: Round) {
 }
 
 pub view Replay(round: Round) {
-  // It opens on the first change, since the sky is still empty at the start of the day.
-  task rewind { replay.seek(F64(round.storm.spells()[0].end)) }
-
   <section aria-label="Replay">
     <div class="pane">
       <canvas

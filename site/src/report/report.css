@@ -1,24 +1,3 @@
-.report {
-  display: grid;
-  grid-template-columns: minmax(0, 1fr);
-  gap: 1.1rem;
-  margin-bottom: 2rem;
-  padding: 1rem clamp(0.9rem, 2.5vw, 2rem) 2rem;
-}
-
-.masthead {
-  display: grid;
-  grid-template-columns: 1fr auto 1fr;
-  align-items: baseline;
-  margin: 0;
-  padding-bottom: 0.3rem;
-  border-bottom: 4px double var(--ink);
-  font-family: var(--font-heading);
-}
-
-.masthead strong { font-size: 1.25rem; letter-spacing: 0.14em; text-transform: uppercase; }
-.masthead span:last-child { text-align: end; }
-
 header {
   display: flex;
   flex-wrap: wrap;
@@ -56,7 +35,5 @@ dd.forecaster { color: var(--forecaster); }
 }
 
 @media (width < 48rem) {
-  .masthead { grid-template-columns: auto auto; font-size: 0.8rem; }
-  .masthead strong { grid-area: 1 / 1 / 2 / 3; text-align: center; }
   .figures { grid-template-columns: 1fr 1fr; }
 }

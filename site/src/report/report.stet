@@ -2,12 +2,14 @@
 import browser
 import icons { Icon }
 import widgets/toasts
+import ../almanac/almanac
 import ../game
 import ../invitation { Invitation }
 import ../rules/review { Review }
 import ../wording { link_notice, tenths }
 import ./bulletin { headline, outcome, verdict_counts }
 import ./chart_view { Chart }
+import ./masthead { Masthead }
 import ./moments { Changes, Chases }
 import ./replay_view { Replay }
 
@@ -25,13 +27,10 @@ action copy_link() {
 
 pub view Report(review: Review) {
   <main class="report paper light">
-    <p class="masthead">
-      <span>"{game.rain.label}, storm no. {game.seed}"</span>
-      <strong>"The Evening Gutter"</strong>
-      <span>
-        "Rainfall: {review.round.cats.with_noun("cat", "cats")}, {review.round.dogs.with_noun("dog", "dogs")}"
-      </span>
-    </p>
+    <Masthead
+      left="{game.rain.label}, storm no. {game.seed}"
+      right="Rainfall: {review.round.cats.with_noun("cat", "cats")}, {review.round.dogs.with_noun("dog", "dogs")}"
+    />
     <header>
       <hgroup>
         <h2 tabindex="-1" autofocus>{headline(review.round.storm)}</h2>
@@ -46,6 +45,7 @@ pub view Report(review: Review) {
       <div class="row">
         <button class="primary" on.click={game.start()}>"Another day"</button>
         <button class="ghost" on.click={game.leave()}>"Change the rain"</button>
+        <button id="open-almanac" class="ghost" on.click={almanac.open()}>"Almanac"</button>
         <button class="ghost" on.click={copy_link()}><Icon name={icons.link}/>"Share"</button>
       </div>
     </header>

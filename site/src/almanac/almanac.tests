@@ -1,0 +1,108 @@
+import test_tabs { BrowserTab, css, wait }
+import ../dealer { Dealer }
+import ../helpers { StackedDeck, open_small, play_out, start_day }
+import ./helpers as almanac_helpers { rows, save_idle_day }
+
+with test_tabs, Dealer = StackedDeck { seeds: [1381063, 1500000] }
+
+const idle_row = "1381063 26.2 9.5 16.7 3 of 4 0 7 12"
+
+fn chosen_rain(tab: BrowserTab) -> List<Text> { tab.texts(css("[role=tab][aria-selected=true]")) }
+
+fn is_empty(tab: BrowserTab) -> Bool {
+  rows(tab).is_empty() and tab.has_text(css(".empty"), "To earn an entry, play a day")
+}
+
+test "a day is listed under its own rain after a reload on its last frame" {
+  set_time_limit(180s)
+  tab = start_day()
+  wait(72s)
+  expect tab.texts(css(".time-left")) == ["0 s left"]
+  tab.reload()
+  tab.click("Almanac")
+  expect rows(tab) == ["Day 1 {idle_row}"]
+  for rain in ["Drizzle", "Cloudburst"] {
+    tab.click(rain)
+    expect is_empty(tab)
+  }
+}
+
+test "a best that was saved earlier makes no entry" {
+  tab = open_small("/")
+  tab.store(:local, "bests", `{"errors":{"downpour":200}}`)
+  tab.click("Almanac")
+  expect is_empty(tab)
+}
+
+test "two tabs' days are numbered in the order that they finished" {
+  set_time_limit(240s)
+  (first, second) = (open_small("/"), open_small("/"))
+  first.click("Start the day")
+  play_out(first)
+  first.click("Almanac")
+  second.click("Start the day")
+  play_out(second)
+
+  // The first tab hears of the second's day, even before it's reloaded.
+  listed = rows(first)
+  expect listed.size == 2 and listed[0].starts_with("Day 2 1500000 ")
+  expect listed[1] == "Day 1 {idle_row}"
+  second.reload()
+  second.click("Almanac")
+  expect rows(second) == listed
+}
+
+test "a day that can't be read is left out, and its number isn't used again" {
+  set_time_limit(180s)
+  tab = open_small("/")
+  for number in 1..=4 { save_idle_day(tab, :downpour, number, 1381063) }
+  tab.store(:local, "almanac/downpour/2/1381063", `{"seed":1381063,"needles":[50,5`)
+  tab.store(:local, "almanac/downpour/4/1381063", `{"seed":1381063,"needles":[50]}`)
+  tab.click("Start the day")
+  play_out(tab)
+  tab.click("Almanac")
+  expect rows(tab) == ["Day 5 {idle_row}", "Day 3 {idle_row}", "Day 1 {idle_row}"]
+}
+
+test "the keyboard works it, and Back finds the welcome as it was, with its link" {
+  tab = open_small("/?rain=cloudburst&storm=42")
+  tab.press("right")
+  welcome = tab.screen()
+  tab.press("tab")
+  tab.press("enter")
+  expect chosen_rain(tab) == ["Cloudburst"]
+  tab.press("tab")
+  tab.press("tab")
+  tab.press("left")
+  expect chosen_rain(tab) == ["Downpour"]
+  tab.press("shift+tab")
+  tab.press("enter")
+  expect tab.screen() == welcome and tab.has_text(css(".outlook"), "storm no. 42.")
+  expect tab.texts(css(".reading")) == ["52% cats"] and tab.is_focused("Almanac")
+
+  tab.press("enter")
+  expect chosen_rain(tab) == ["Cloudburst"]
+}
+
+test "it can't be opened during a day, and Back finds the paper as it was" {
+  set_time_limit(180s)
+  tab = open_small("/")
+  tab.store(:local, "bests", `{"errors":{"downpour":900}}`)
+  tab.click("Start the day")
+  expect not tab.is_visible("Almanac")
+  tab.click("Pause")
+  expect not tab.is_visible("Almanac")
+  tab.click("Carry on")
+  wait(73s)
+  expect not tab.is_visible("Almanac")
+  wait(2s)
+
+  tab.type("Time of day", "300")
+  paper = tab.screen()
+  tab.click("Play the replay")
+  tab.click("Almanac")
+  tab.click("Drizzle")
+  wait(2s)
+  tab.click("Back")
+  expect tab.screen() == paper and tab.is_visible("New best") and tab.is_focused("Almanac")
+}

@@ -1,0 +1,3 @@
+h3 { margin: 0 0 0.4rem; font-size: 1.25rem; }
+.days :global(:is(tr, th, td)) { background: none; }
+.footnote { max-width: none; margin: 0.6rem 0 0; color: var(--muted-foreground); font-size: 0.82rem; }
