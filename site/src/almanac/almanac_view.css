@@ -2,3 +2,4 @@ header { display: flex; align-items: center; justify-content: space-between; gap
 h2 { margin: 0; font-size: clamp(1.6rem, 3vw, 2.2rem); line-height: 1.15; outline: none; }
 .pages { display: grid; grid-template-columns: minmax(0, 1fr); gap: 1.25rem; padding: 0; }
 .empty { max-width: 34rem; margin-inline: auto; }
+.findings { display: grid; gap: 1.25rem; align-content: start; }

@@ -7,6 +7,7 @@ import ../rules/ledger { days_kept, key_prefix }
 import ../rules/storm { Rain }
 import ./almanac
 import ./day_list { DayList }
+import ./findings { Habits, Trend }
 
 pub view Almanac() {
   live _other_tabs = storage.watch(key_prefix, on.outside_change: almanac.refresh())
@@ -36,6 +37,10 @@ pub view Almanac() {
           "the evening. A storm from a link doesn’t count, and nor does a day that you give up."
         </p>
       } else {
+        <div class="findings">
+          <Habits days={almanac.days}/>
+          <Trend days={almanac.days}/>
+        </div>
         <DayList days={almanac.days}/>
       }
     </tabs.Panel>

@@ -4,10 +4,13 @@ import ../rules/entry { Entry }
 import ../rules/storm { Rain, Seed }
 import ../rules/units { Percent, day_ticks }
 
-// Saves a day on which the needle was never touched, as another tab would have.
+// Saves a day as another tab would have, which is much quicker than playing it.
+pub fn save_day(tab: BrowserTab, rain: Rain, number: Int, seed: Seed, needles: [Percent]) {
+  tab.store(:local, "almanac/{rain.name}/{number}/{seed}", Entry { seed, needles }.write())
+}
+
 pub fn save_idle_day(tab: BrowserTab, rain: Rain, number: Int, seed: Seed) {
-  entry = Entry { seed, needles: List.filled(day_ticks, Percent(50)) }
-  tab.store(:local, "almanac/{rain.name}/{number}/{seed}", entry.write())
+  save_day(tab, rain, number, seed, List.filled(day_ticks, Percent(50)))
 }
 
 pub fn saved_keys(tab: BrowserTab) -> List<Text> {
