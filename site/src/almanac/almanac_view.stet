@@ -8,6 +8,7 @@ import ../rules/storm { Rain }
 import ./almanac
 import ./day_list { DayList }
 import ./findings { Habits, Trend }
+import ./gap_chart { GapChart }
 
 pub view Almanac() {
   live _other_tabs = storage.watch(key_prefix, on.outside_change: almanac.refresh())
@@ -41,6 +42,7 @@ pub view Almanac() {
           <Habits days={almanac.days}/>
           <Trend days={almanac.days}/>
         </div>
+        <GapChart days={almanac.days}/>
         <DayList days={almanac.days}/>
       }
     </tabs.Panel>

@@ -8,6 +8,10 @@ pub const forecaster_color = "#0d8577"
 pub const truth_color = "#2b2530"
 pub const paper_color = "#f8f1e1"
 
+// Both charts have these for their axes.
+pub const label_color = "#6b6157"
+pub const grid_color = "#e4dac4"
+
 // The chart, its key and the table of changes all take a verdict's color from here.
 pub table verdict_color(verdict: Verdict) -> Literal {
   :ahead or :caught     => "#2c7028"
