@@ -25,7 +25,7 @@ claim never uses Storm.spells except [Review.new, Report]
 // Nothing else moves the day on or makes an animal's sound, so `play_step`'s claims cover them all.
 // A saved day is played over in a round of its own, and only for the almanac.
 claim never uses Round.advance except [game.play_step, Entry.review]
-claim never uses Entry.review except [archive.days_in]
+claim never uses Entry.review except [archive.days_in, almanac.open_paper]
 claim never uses sound.call except [game.play_step]
 
 // A storm from a link never changes a saved best.
@@ -86,7 +86,7 @@ view Page() {
     if almanac.is_open {
       <Almanac/>
     } else if game.phase == :finished and game.review is some(review) {
-      <Report review={review}/>
+      <Report review={review} rain={game.rain} seed={game.seed} edition={:tonight}/>
     } else {
       <Stage/>
     }

@@ -1,23 +1,32 @@
 // What the almanac is open at. It lies over the game, which stays as it was left.
 import ../game
 import ../report/replay
-import ../rules/storm { Rain }
+import ../rules/review { Review }
+import ../rules/storm { Rain, Seed }
 import ./archive { Day }
+
+pub data OldPaper { number: Int, seed: Seed, review: Review }
 
 pub var is_open = false
 pub var rain = Rain.downpour
 pub var days = List<Day>()
+pub var old_paper: OldPaper? = none
+
+// Where tonight's replay was left, since an old paper's takes its place.
+var replay_time = 0.0
 
 // It's never open during a day.
 tested claim if @is_open { game.phase is :welcome | :finished }
 
 pub fn open() {
   replay.stop()
+  @replay_time = replay.time
   turn_to(game.rain)
   @is_open = true
 }
 
 pub fn close() {
+  replay.seek(@replay_time)
   @is_open = false
   Window.focus("open-almanac")
 }
@@ -28,3 +37,15 @@ pub fn turn_to(rain: Rain) {
 }
 
 pub fn refresh() { @days = archive.days_in(@rain) }
+
+pub fn open_paper(day: Day) {
+  review = day.entry.review(@rain)
+  replay.rewind(review)
+  @old_paper = OldPaper { number: day.place.number, seed: day.entry.seed, review }
+}
+
+pub fn close_paper() {
+  replay.stop()
+  if @old_paper is some(paper) { Window.focus("day-{paper.number}") }
+  @old_paper = none
+}

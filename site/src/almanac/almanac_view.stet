@@ -3,6 +3,7 @@ import icons { Icon }
 import storage
 import widgets/tabs
 import ../report/masthead { Masthead }
+import ../report/report { Report }
 import ../rules/ledger { days_kept, key_prefix }
 import ../rules/storm { Rain }
 import ./almanac
@@ -13,6 +14,19 @@ import ./gap_chart { GapChart }
 pub view Almanac() {
   live _other_tabs = storage.watch(key_prefix, on.outside_change: almanac.refresh())
 
+  if almanac.old_paper is some(paper) {
+    <Report
+      review={paper.review}
+      rain={almanac.rain}
+      seed={paper.seed}
+      edition={:old_day(paper.number)}
+    />
+  } else {
+    <Pages/>
+  }
+}
+
+view Pages() {
   <main class="almanac paper light">
     <Masthead
       left="{almanac.rain.label}, {almanac.days.size.with_noun("day", "days")}"
@@ -43,7 +57,7 @@ pub view Almanac() {
           <Trend days={almanac.days}/>
         </div>
         <GapChart days={almanac.days}/>
-        <DayList days={almanac.days}/>
+        <DayList days={almanac.days} on.choose={almanac.open_paper(value)}/>
       }
     </tabs.Panel>
   </main>

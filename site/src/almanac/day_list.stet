@@ -6,7 +6,7 @@ import ../wording { tenths }
 import ./archive { Day }
 
 data DayRow {
-  id: Text,
+  index: Int,
   day: Text,
   storm: Text,
   error: Text,
@@ -19,10 +19,10 @@ data DayRow {
 }
 DayRow is fields.Fields
 
-fn row_for(day: Day) -> DayRow {
+fn row_for(day: Day, index: Int) -> DayRow {
   score = day.score
   DayRow {
-    id: day.place.key,
+    index,
     day: "Day {day.place.number}",
     storm: "{day.entry.seed}",
     error: tenths(score.error),
@@ -39,7 +39,7 @@ fn figure_column(field: Str, label: Str) -> data_table.Column {
   data_table.column(field, label, sortable: false, numeric: true)
 }
 
-pub view DayList(days: List<Day>) {
+pub view DayList(days: List<Day>, on.choose: Day) {
   live columns = [
     data_table.column("day", "Day", sortable: false),
     data_table.column("storm", "Storm no.", sortable: false),
@@ -51,12 +51,24 @@ pub view DayList(days: List<Day>) {
     figure_column("forecaster_chases", "Forecaster chased"),
     figure_column("streaks", "Streaks"),
   ]
-  live rows = days.reversed().map(row_for)
-  live table = data_table.table(@rows, row => row.id, @columns, Query { page_size: days_kept })
+  live rows = List.filled_by(days.size, index => row_for(days[index], index)).reversed()
+  live table = data_table.table(@rows, row => "{row.day} {row.storm}", @columns, Query { page_size: days_kept })
 
   <section class="days">
     <h3>"Day by day"</h3>
-    <data_table.Table table={@table} label="Your days, newest first"/>
+    <p class="hint">"Choose a day to read its paper again."</p>
+    <data_table.Table table={@table} label="Your days, newest first">
+      view cell(row, field) {
+        if field == "day" {
+          day = days.get(row.index) else return
+          <button id="day-{day.place.number}" class="link row-link" on.click={on.choose(day)}>
+            {row.day}
+          </button>
+        } else {
+          "{@table.cell_text(row, field)}"
+        }
+      }
+    </data_table.Table>
     <p class="footnote">
       "The gap is your error less the forecaster’s, so lower is better. A change is late if it was "
       "Slow or Missed. You and the forecaster get the same test for chasing a streak."

@@ -24,3 +24,7 @@ pub fn rows(tab: BrowserTab) -> List<Text> {
   tab.resize(360, 480)
   texts
 }
+
+pub fn everything_saved(tab: BrowserTab) -> List<(Text, Text?)> {
+  tab.stored_keys(:local).map(key => (key, tab.stored(:local, key)))
+}

@@ -6,6 +6,7 @@ import ../almanac/almanac
 import ../game
 import ../invitation { Invitation }
 import ../rules/review { Review }
+import ../rules/storm { Rain, Seed }
 import ../wording { link_notice, tenths }
 import ./bulletin { headline, outcome, verdict_counts }
 import ./chart_view { Chart }
@@ -13,10 +14,12 @@ import ./masthead { Masthead }
 import ./moments { Changes, Chases }
 import ./replay_view { Replay }
 
-action copy_link() {
+pub type Edition = tonight | old_day(number: Int)
+
+action copy_link(rain: Rain, seed: Seed) {
   skip if running
 
-  query = Invitation { rain: game.rain, seed: game.seed }.query()
+  query = Invitation { rain, seed }.query()
   link = "{window.location.origin}{window.location.pathname}{query}"
   if await Clipboard.write(link) {
     toasts.show("Link copied. Whoever opens it gets this same storm.", kind: :success)
@@ -25,31 +28,37 @@ action copy_link() {
   }
 }
 
-pub view Report(review: Review) {
+pub view Report(review: Review, rain: Rain, seed: Seed, edition: Edition) {
   <main class="report paper light">
     <Masthead
-      left="{game.rain.label}, storm no. {game.seed}"
+      left="{rain.label}, storm no. {seed}"
       right="Rainfall: {review.round.cats.with_noun("cat", "cats")}, {review.round.dogs.with_noun("dog", "dogs")}"
     />
     <header>
       <hgroup>
         <h2 tabindex="-1" autofocus>{headline(review.round.storm)}</h2>
         <p><strong>"{review.errors.rank().title}."</strong> " {outcome(review.errors)}"</p>
-        if not game.is_dealt { <p class="link-notice">{link_notice}</p> }
-        if game.is_lost {
-          <p class="lost-notice" role="alert">
-            "This browser wouldn’t save the day, so it couldn’t be kept in your almanac."
-          </p>
+        match edition {
+          :tonight => <Notices/>
+          :old_day(number) => <p class="edition">"Day {number}, from your almanac"</p>
         }
       </hgroup>
       <div class="row">
-        <button class="primary" on.click={game.start()}>"Another day"</button>
-        <button class="ghost" on.click={game.leave()}>"Change the rain"</button>
-        <button id="open-almanac" class="ghost" on.click={almanac.open()}>"Almanac"</button>
-        <button class="ghost" on.click={copy_link()}><Icon name={icons.link}/>"Share"</button>
+        if edition == :tonight {
+          <button class="primary" on.click={game.start()}>"Another day"</button>
+          <button class="ghost" on.click={game.leave()}>"Change the rain"</button>
+          <button id="open-almanac" class="ghost" on.click={almanac.open()}>"Almanac"</button>
+        } else {
+          <button class="primary" on.click={almanac.close_paper()}>
+            <Icon name={icons.arrow_left}/>"Back to the almanac"
+          </button>
+        }
+        <button class="ghost" on.click={copy_link(rain, seed)}>
+          <Icon name={icons.link}/>"Share"
+        </button>
       </div>
     </header>
-    <Figures review={review}/>
+    <Figures review={review} is_new_best={edition == :tonight and game.is_new_best}/>
     <div id="replay" class="spread">
       <Chart review={review}/>
       <Replay round={review.round}/>
@@ -61,14 +70,23 @@ pub view Report(review: Review) {
   </main>
 }
 
-view Figures(review: Review) {
+view Notices() {
+  if not game.is_dealt { <p class="link-notice">{link_notice}</p> }
+  if game.is_lost {
+    <p class="lost-notice" role="alert">
+      "This browser wouldn’t save the day, so it couldn’t be kept in your almanac."
+    </p>
+  }
+}
+
+view Figures(review: Review, is_new_best: Bool) {
   live followed = review.changes.count(change => change.player is :followed(_, _))
 
   <dl class="figures">
     <div>
       <dt>
         "Your average error "
-        if game.is_new_best { <span class="badge success">"New best"</span> }
+        if is_new_best { <span class="badge success">"New best"</span> }
       </dt>
       <dd class="player">"{tenths(review.errors.player)} points"</dd>
       <dd>"Left at 50%, it would be {tenths(review.errors.idle)}"</dd>

@@ -1,0 +1,93 @@
+import test_tabs { BrowserTab, css, wait }
+import ../dealer { Dealer }
+import ../helpers { StackedDeck, open_small, play_out }
+import ./helpers as almanac_helpers { everything_saved, rows, save_idle_day }
+
+with test_tabs, Dealer = StackedDeck { seeds: [1596369] }
+
+const link_notice = "A storm from a link doesn’t count toward your best."
+
+// All that a paper says about its day, as its replay stands.
+fn story(tab: BrowserTab) -> List<Text> {
+  tab.texts(css(".masthead, hgroup h2, hgroup h2 + p, .figures, .spread"))
+}
+
+test "an old paper is that evening's, even after a reload with another storm's link" {
+  set_time_limit(180s)
+  tab = open_small("/")
+  tab.click("Drizzle")
+  tab.click("Start the day")
+  play_out(tab, moves: [(260, 20)])
+  (evening, saved) = (story(tab), everything_saved(tab))
+
+  tab.visit("/?rain=cloudburst&storm=42")
+  tab.click("Almanac")
+  tab.click("Drizzle")
+  tab.click("Day 1")
+  expect story(tab) == evening
+  expect tab.texts(css(".edition")) == ["Day 1, from your almanac"]
+  expect not tab.is_visible(link_notice) and not tab.is_visible("Another day")
+  expect tab.texts(css(".figures dt + dd")) == ["20.3 points", "9.8 points", "0 of 2", "1 of 6"]
+  expect tab.is_visible("2 in place") and tab.is_visible("The forecaster chased 2")
+  expect tab.texts(css(".chases strong")) == ["4 dogs in a row, at 12:06 pm."]
+
+  tab.type("Time of day", "350")
+  tab.click("Play the replay")
+  wait(1s)
+  expect tab.texts(css("time")) == ["2:00 pm"] and tab.texts(css(".readings span"))[2] == "You 20%"
+  tab.click("Share")
+  expect (tab.copied() else "").ends_with("/?rain=drizzle&storm=1596369")
+
+  tab.click("Back to the almanac")
+  expect rows(tab) == ["Day 1 1596369 20.3 9.8 10.5 0 of 2 1 2 6"]
+  tab.click("Back")
+  expect tab.has_text(css(".outlook"), "You’ve been sent storm no. 42.")
+  expect tab.texts(css(".welcome [aria-pressed=true]")) == ["Cloudburst"]
+  expect everything_saved(tab) == saved
+}
+
+test "an old paper has none of tonight's notices, and leaves tonight's paper as it was" {
+  set_time_limit(180s)
+  (address, is_full, notice) = each(
+    ("/", false, "New best"),
+    ("/", true, "This browser wouldn’t save the day, so it couldn’t be kept in your almanac."),
+    ("/?rain=downpour&storm=1", false, link_notice),
+  )
+
+  earlier = open_small("/")
+  earlier.store(:local, "bests", `{"errors":{"downpour":900}}`)
+  save_idle_day(earlier, :downpour, 7, 1381063)
+  earlier.close()
+  tab = open_small(address)
+  tab.set_storage_full(is_full)
+  tab.click("Start the day")
+  play_out(tab)
+  tab.type("Time of day", "300")
+  expect tab.is_visible(notice)
+  (tonight, saved) = (tab.screen(), everything_saved(tab))
+
+  tab.click("Almanac")
+  tab.click("Day 7")
+  expect tab.texts(css(".figures .player")) == ["26.2 points"] and not tab.is_visible(notice)
+  tab.click("Play the replay")
+  wait(1s)
+  tab.click("Back to the almanac")
+  tab.click("Back")
+  wait(1s)
+  expect tab.screen() == tonight and everything_saved(tab) == saved
+}
+
+test "the keyboard opens an old paper at its top, and comes back to its row" {
+  set_time_limit(120s)
+  tab = open_small("/")
+  for number in 1..=8 { save_idle_day(tab, :downpour, number, 1_000_000 + number) }
+  tab.click("Almanac")
+  tab.focus("Day 3")
+  tab.press("tab")
+  tab.press("enter")
+  expect tab.texts(css(".masthead span"))[0] == "Downpour, storm no. 1000002"
+  expect 0.0 <= tab.bounding_box(css(".masthead")).y < 480.0
+  tab.press("tab")
+  tab.press("enter")
+  expect tab.is_focused("Day 2") and 0.0 <= tab.bounding_box("Day 2").y < 480.0
+}
