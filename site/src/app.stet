@@ -30,11 +30,14 @@ claim never uses sound.call except [game.play_step]
 
 // A storm from a link never changes a saved best.
 claim before bests.record(_, _) { game.is_dealt }
-claim never uses Storage.set except [bests.record, archive.enter]
+claim never uses Storage.set except [bests.record, archive.enter, archive.clear]
 
 // Only a dealt day is entered in the almanac, and only as it ends.
 claim before archive.enter(_, _) { game.is_dealt }
 claim never uses archive.enter except [game.end_day]
+
+// An almanac is only cleared once the player has said yes.
+claim before archive.clear(_) { dialog.confirm returned true }
 
 with Dealer = RandomDealer {}
 

@@ -1,7 +1,7 @@
 import test_tabs { BrowserTab, css, wait }
 import ../dealer { Dealer }
 import ../helpers { StackedDeck, open_small, play_out, start_day }
-import ./helpers as almanac_helpers { rows, save_idle_day }
+import ./helpers as almanac_helpers { everything_saved, rows, save_idle_day }
 
 with test_tabs, Dealer = StackedDeck { seeds: [1381063, 1500000] }
 
@@ -105,4 +105,61 @@ test "it can't be opened during a day, and Back finds the paper as it was" {
   wait(2s)
   tab.click("Back")
   expect tab.screen() == paper and tab.is_visible("New best") and tab.is_focused("Almanac")
+}
+
+fn best_shown(tab: BrowserTab) -> List<Text> {
+  tab.reload()
+  tab.texts(css(".best"))
+}
+
+test "the oldest of 31 days drops out, and clearing empties one rain, but the best stays"
+    with Dealer = StackedDeck { seeds: [1381063, 1381063, 1381063] } {
+  set_time_limit(360s)
+  tab = open_small("/")
+  tab.click("Start the day")
+  play_out(tab, moves: [(0, 70), (140, 35)])
+  expect tab.texts(css(".figures .player")) == ["21.1 points"]
+  best: List<Text> = ["Your best: 21.1 points out"]
+  for number in 2..=30 { save_idle_day(tab, :downpour, number, 1381063) }
+  save_idle_day(tab, :drizzle, 1, 1596369)
+  tab.click("Another day")
+  play_out(tab)
+  tab.click("Almanac")
+  listed = List.filled_by(30, i => "Day {31 - i} {idle_row}")
+  expect rows(tab) == listed
+  expect best_shown(tab) == best
+
+  saved = everything_saved(tab)
+  tab.click("Almanac")
+  tab.click("Clear this almanac")
+  expect tab.is_visible("Clear your downpour almanac?")
+  tab.click("Cancel")
+  tab.click("Clear this almanac")
+  tab.press("escape")
+  expect rows(tab) == listed and everything_saved(tab) == saved
+
+  tab.click("Clear this almanac")
+  tab.click("Clear it")
+  expect is_empty(tab) and tab.is_focused(css("#almanac-title"))
+  tab.click("Drizzle")
+  expect rows(tab).size == 1
+  expect best_shown(tab) == best
+
+  tab.click("Start the day")
+  play_out(tab)
+  tab.click("Almanac")
+  expect rows(tab) == ["Day 1 {idle_row}"]
+}
+
+test "the almanac that's cleared is the one on show, even if none of its days can be read" {
+  tab = open_small("/")
+  save_idle_day(tab, :downpour, 1, 1381063)
+  saved = everything_saved(tab)
+  tab.store(:local, "almanac/drizzle/4/1596369", "raining")
+  tab.click("Almanac")
+  tab.click("Drizzle")
+  expect is_empty(tab)
+  tab.click("Clear this almanac")
+  tab.click("Clear it")
+  expect everything_saved(tab) == saved and not tab.is_visible("Clear this almanac")
 }

@@ -1,6 +1,7 @@
 // The almanac's page.
 import icons { Icon }
 import storage
+import widgets/dialog
 import widgets/tabs
 import ../report/masthead { Masthead }
 import ../report/report { Report }
@@ -59,6 +60,10 @@ view Pages() {
         <GapChart days={almanac.days}/>
         <DayList days={almanac.days} on.choose={almanac.open_paper(value)}/>
       }
+      if almanac.can_clear {
+        <button class="clear" on.click={almanac.ask_to_clear()}>"Clear this almanac"</button>
+      }
     </tabs.Panel>
+    <dialog.ConfirmDialog/>
   </main>
 }

@@ -19,6 +19,17 @@ pub fn enter(rain: Rain, entry: Entry) -> Bool {
   true
 }
 
+pub fn clear(rain: Rain) {
+  // It leaves the bests and the other rains alone, and saves nothing.
+  claim before Storage.set(_, key, text) { key.starts_with(prefix_of(rain)) and text is none }
+
+  ledger = ledger_of(rain)
+  for place in ledger.places { _ = Storage.set(:local, place.key, none) }
+}
+
+// Whether anything is saved for a rain, even a day that can't be read.
+pub fn has_entries(rain: Rain) -> Bool { not ledger_of(rain).places.is_empty() }
+
 pub data Day { place: Place, entry: Entry, score: Score }
 
 // A rain's days, oldest first, without any that can't be read.

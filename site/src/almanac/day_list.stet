@@ -17,6 +17,7 @@ data DayRow {
   forecaster_chases: Text,
   streaks: Text,
 }
+
 DayRow is fields.Fields
 
 fn row_for(day: Day, index: Int) -> DayRow {
@@ -52,7 +53,9 @@ pub view DayList(days: List<Day>, on.choose: Day) {
     figure_column("streaks", "Streaks"),
   ]
   live rows = List.filled_by(days.size, index => row_for(days[index], index)).reversed()
-  live table = data_table.table(@rows, row => "{row.day} {row.storm}", @columns, Query { page_size: days_kept })
+  live table = data_table.table(@rows, row => "{row.day} {row.storm}", @columns, Query {
+    page_size: days_kept,
+  })
 
   <section class="days">
     <h3>"Day by day"</h3>

@@ -7,7 +7,8 @@ import ../rules/storm { Storm }
 import ../rules/units { Percent, Species, day_ticks, ticks_per_hour }
 import ../wording { time_of_day }
 import ./colors {
-  cat_color, dog_color, forecaster_color, grid_color, label_color, paper_color, player_color, truth_color, verdict_color,
+  cat_color, dog_color, forecaster_color, grid_color, label_color, paper_color, player_color,
+  truth_color, verdict_color,
 }
 import ./pen { Pen, fill_box, fill_circle, fit, outline, stroke_shape, write }
 import ./plot { Plot }
