@@ -91,3 +91,24 @@ test "the keyboard opens an old paper at its top, and comes back to its row" {
   tab.press("enter")
   expect tab.is_focused("Day 2") and 0.0 <= tab.bounding_box("Day 2").y < 480.0
 }
+
+test "a full almanac fits at every width, and a finger can open its oldest day" {
+  set_time_limit(120s)
+  tab = open_small("/")
+  for number in 101..=130 { save_idle_day(tab, :cloudburst, number, 1_305_000 + number) }
+  tab.click("Cloudburst")
+  tab.click("Almanac")
+  for width in [1280, 844, 780, 740, 640, 390, 320, 280] {
+    tab.resize(width, 568)
+    (page, last) = (
+      tab.bounding_box(css(".almanac")),
+      tab.bounding_box(css(".days tr:last-child td:last-child")),
+    )
+    expect (width, tab.overflows_horizontally(css("html"))) == (width, false)
+    expect (width, last.x + last.width <= page.x + page.width) == (width, true)
+  }
+
+  tab.tap("Day 101")
+  expect tab.texts(css(".masthead span"))[0] == "Cloudburst, storm no. 1305101"
+  expect not tab.overflows_horizontally(css("html"))
+}

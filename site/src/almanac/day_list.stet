@@ -5,6 +5,8 @@ import ../rules/ledger { days_kept }
 import ../wording { tenths }
 import ./archive { Day }
 
+const one_page = Query { page_size: days_kept }
+
 data DayRow {
   index: Int,
   day: Text,
@@ -53,9 +55,7 @@ pub view DayList(days: List<Day>, on.choose: Day) {
     figure_column("streaks", "Streaks"),
   ]
   live rows = List.filled_by(days.size, index => row_for(days[index], index)).reversed()
-  live table = data_table.table(@rows, row => "{row.day} {row.storm}", @columns, Query {
-    page_size: days_kept,
-  })
+  live table = data_table.table(@rows, row => "{row.day} {row.storm}", @columns, one_page)
 
   <section class="days">
     <h3>"Day by day"</h3>

@@ -35,7 +35,7 @@ view Advice(totals: Totals) {
     <p>"A few alike are often just luck, so let a run go on a little before you swing."</p>
   }
   if not totals.is_too_slow() and not totals.is_too_jumpy() {
-    <p class="finding">"No bad habit stands out"</p>
+    <p class="finding good">"No bad habit stands out"</p>
   }
 }
 
@@ -43,7 +43,10 @@ pub view Trend(days: List<Day>) {
   <section class="trend">
     <h3>"Your trend"</h3>
     if trend_of(days.map(day => day.score)) is some(trend) {
-      <p class="finding">{trend.direction().label}</p>
+      direction = trend.direction()
+      <p class="finding" class.good={direction == :improving} class.neutral={direction == :unclear}>
+        {direction.label}
+      </p>
       <p class="basis">
         "Your average gap went from {tenths(trend.earlier)} to {tenths(trend.later)}, between the "
         "five days before and the last five."

@@ -104,7 +104,7 @@ view Figures(review: Review, is_new_best: Bool) {
     <div>
       <dt>"Lucky streaks chased"</dt>
       <dd>"{review.player_chases()} of {review.temptations.size}"</dd>
-      <dd>"The forecaster chased {review.forecaster_chases()}"</dd>
+      <dd class="forecaster">"The forecaster chased {review.forecaster_chases()}"</dd>
       <dd>"Runs that only looked like a change"</dd>
     </div>
   </dl>
