@@ -32,11 +32,16 @@ claim never uses sound.call except [game.play_step]
 claim before bests.record(_, _) { game.is_dealt }
 claim never uses Storage.set except [bests.record, archive.enter, archive.clear]
 
-// Only a dealt day is entered in the almanac, and only as it ends.
-claim before archive.enter(_, _) { game.is_dealt }
+// Only a dealt day is entered in the almanac, under its own rain and storm, and only as it ends.
+claim before archive.enter(rain, entry) {
+  game.is_dealt and rain == game.rain and entry.seed == game.seed
+}
+
 claim never uses archive.enter except [game.end_day]
 
-// An almanac is only cleared once the player has said yes.
+// Looking at the almanac or an old paper changes nothing. Apart from a day's end, all that's ever
+// written is a clearing that the player has said yes to.
+claim never uses bests.record except [game.end_day]
 claim before archive.clear(_) { dialog.confirm returned true }
 
 with Dealer = RandomDealer {}

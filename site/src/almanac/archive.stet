@@ -13,6 +13,9 @@ pub fn enter(rain: Rain, entry: Entry) -> Bool {
   // It leaves the bests and the other rains alone.
   claim before Storage.set(_, key, _) { key.starts_with(prefix_of(rain)) }
 
+  // No older day drops out for one that couldn't be saved.
+  claim if not result { Storage.set.calls.size == 1 }
+
   if not Storage.set(:local, ledger_of(rain).next_key(entry.seed), entry.write()) { return false }
   ledger = ledger_of(rain)
   for place in ledger.dropped() { _ = Storage.set(:local, place.key, none) }

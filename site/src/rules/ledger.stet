@@ -19,6 +19,13 @@ pub type Ledger { pub readonly rain: Rain, pub readonly places: List<Place> }
 
 pub fn prefix_of(rain: Rain) -> Text { "{key_prefix}{rain.name}/" }
 
+// No key belongs to two rains, and the bests' key belongs to none.
+claim every rain: Rain {
+  not "bests".starts_with(prefix_of(rain)) and every other: Rain {
+    prefix_of(rain).starts_with(prefix_of(other)) == (rain == other)
+  }
+}
+
 // Picks this rain's days out of all the keys that the browser has.
 pub fn Ledger.new(rain: Rain, keys: [Text]) -> Ledger {
   claim result.rain == rain

@@ -55,6 +55,13 @@ pub fn Round.replay(take storm: Storm, needles: [Percent]) -> Round {
   round
 }
 
+// A finished day is fixed by its storm and the player's trace, however its frames fell.
+pub proof fn is_fixed_by_trace(one: Round, other: Round) {
+  require one.is_over() and other.is_over()
+  require identical(one.storm, other.storm) and one.needles == other.needles
+  claim identical(one, other)
+}
+
 pub fn Round.is_over(self) -> Bool {
   // By the evening, no animal has been left out of the count.
   claim if result {
