@@ -52,11 +52,12 @@ view Pages() {
           "No days yet. To earn an entry, play a day that the game deals in this rain, through to "
           "the evening. A storm from a link doesn’t count, and nor does a day that you give up."
         </p>
-      } else {
-        <div class="findings">
-          <Habits days={almanac.days}/>
-          <Trend days={almanac.days}/>
-        </div>
+      }
+      <div class="findings">
+        <Habits days={almanac.days}/>
+        <Trend days={almanac.days}/>
+      </div>
+      if not almanac.days.is_empty() {
         <GapChart days={almanac.days}/>
         <DayList days={almanac.days} on.choose={almanac.open_paper(value)}/>
       }

@@ -16,8 +16,10 @@ fn trend(tab: BrowserTab) -> List<Text> { tab.texts(css(".trend p")) }
 
 test "with too few days, the habits and the trend each say how many more they need" {
   tab = open_small("/")
-  save_idle_day(tab, :downpour, 1, 1381063)
   tab.click("Almanac")
+  expect habits(tab) == ["It needs 5 more days to tell your habits."]
+  expect trend(tab) == ["It needs 10 more days to show a trend."]
+  save_idle_day(tab, :downpour, 1, 1381063)
   expect habits(tab) == ["It needs 4 more days to tell your habits."]
   expect trend(tab) == ["It needs 9 more days to show a trend."]
 
