@@ -2,7 +2,7 @@
 // its review, so that's made again from them, and a day's row can't disagree with its paper.
 import json { Json }
 import ./review { Review }
-import ./round { Round, is_fixed_by_trace }
+import ./round { Round, day_ms, is_fixed_by_trace }
 import ./storm { Rain, Seed, Storm }
 import ./units { Percent, day_ticks }
 
@@ -18,7 +18,7 @@ pub fn Entry.write(self) -> Text {
 pub fn Entry.read(text: Str) -> Entry? { json.try_decode<Entry>(text) }
 
 pub fn Entry.review(self, rain: Rain) -> Review {
-  Review(Round.replay(Storm(rain, @seed), @needles))
+  Review(Round.replay(Storm(rain, @seed), @needles, day_ms))
 }
 
 // A finished day that's saved and read back gets the very review that it had that evening.
@@ -28,7 +28,7 @@ pub proof fn reviews_alike(rain: Rain, seed: Seed, round: Round) {
     if Review.new(round) returns evening { identical(later, evening) }
   }
 
-  if Round.replay(Storm(rain, seed), round.needles) returns again {
+  if Round.replay(Storm(rain, seed), round.needles, day_ms) returns again {
     is_fixed_by_trace(again, round)
   }
 }

@@ -44,20 +44,21 @@ pub proof fn cannot_peek(one: Round, other: Round, tick: Int) {
 
 pub fn Round.new(take storm: Storm) -> Round { Round { storm } }
 
-// Plays a whole day over again, from the log of the player's needle.
-pub fn Round.replay(take storm: Storm, needles: [Percent]) -> Round {
-  require needles.size == day_ticks
+// Plays a day over again as far as `elapsed_ms`, from the log of the player's needle.
+pub fn Round.replay(take storm: Storm, needles: [Percent], elapsed_ms: Int) -> Round {
+  require 0 <= elapsed_ms <= day_ms and needles.size == elapsed_ms / ms_per_tick
   claim identical(result.storm, old storm) and result.needles == needles
-  claim result.elapsed_ms == day_ms
+  claim result.elapsed_ms == elapsed_ms
 
   var round = Round(storm)
   for needle in needles { round.advance(ms_per_tick, needle) }
+  round.elapsed_ms = elapsed_ms  // It may be partway through a tick.
   round
 }
 
-// A finished day is fixed by its storm and the player's trace, however its frames fell.
+// A day is fixed by its storm, its clock and the player's trace, however its frames fell.
 pub proof fn is_fixed_by_trace(one: Round, other: Round) {
-  require one.is_over() and other.is_over()
+  require one.elapsed_ms == other.elapsed_ms
   require identical(one.storm, other.storm) and one.needles == other.needles
   claim identical(one, other)
 }
