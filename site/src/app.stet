@@ -9,9 +9,11 @@ import ./almanac/archive
 import ./bests
 import ./dealer { Dealer, RandomDealer }
 import ./game
+import ./kept
 import ./needle
 import ./report/report { Report }
 import ./rules/entry { Entry }
+import ./rules/paused_day { PausedDay }
 import ./rules/review { Review }
 import ./rules/round { Round }
 import ./rules/storm { Storm }
@@ -23,14 +25,15 @@ import ./stage { Stage }
 claim never uses Storm.spells except [Review.new, Report]
 
 // Nothing else moves the day on or makes an animal's sound, so `play_step`'s claims cover them all.
-// A saved day is played over in a round of its own, and only for the almanac.
-claim never uses Round.advance except [game.play_step, Entry.review]
+// A saved day is played over in a round of its own, and only for the almanac or to pick it up.
+claim never uses Round.advance except [game.play_step, Entry.review, PausedDay.round]
+claim never uses PausedDay.round except [game.pick_up]
 claim never uses Entry.review except [archive.days_in, almanac.open_paper]
 claim never uses sound.call except [game.play_step]
 
 // A storm from a link never changes a saved best.
 claim before bests.record(_, _) { game.is_dealt }
-claim never uses Storage.set except [bests.record, archive.enter, archive.clear]
+claim never uses Storage.set except [bests.record, archive.enter, archive.clear, kept.keep, kept.clear]
 
 // Only a dealt day is entered in the almanac, under its own rain and storm, and only as it ends.
 claim before archive.enter(rain, entry) {
@@ -39,10 +42,15 @@ claim before archive.enter(rain, entry) {
 
 claim never uses archive.enter except [game.end_day]
 
-// Looking at the almanac or an old paper changes nothing. Apart from a day's end, all that's ever
-// written is a clearing that the player has said yes to.
+// Looking at the almanac or an old paper changes nothing. Apart from a day's end and the paused
+// day, all that's ever written is a clearing that the player has said yes to.
 claim never uses bests.record except [game.end_day]
 claim before archive.clear(_) { dialog.confirm returned true }
+
+// Only a pause keeps a day. It goes only when a day is started, is over or is given up.
+claim never uses kept.keep except [game.pause]
+claim never uses kept.clear except [game.start, kept.forget]
+claim never uses kept.forget except [game.end_day, game.give_up]
 
 with Dealer = RandomDealer {}
 
@@ -115,7 +123,7 @@ view Paused() {
     <h2>"Rain stopped play"</h2>
     <p>"The animals will wait where they are."</p>
     <footer>
-      <button on.click={game.leave()}>"Give up this day"</button>
+      <button on.click={game.give_up()}>"Give up this day"</button>
       <button class="primary" autofocus on.click={game.resume()}>"Carry on"</button>
     </footer>
   </dialog.Dialog>

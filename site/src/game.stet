@@ -4,9 +4,11 @@ import ./almanac/archive
 import ./bests
 import ./dealer { Dealer }
 import ./invitation { Invitation }
+import ./kept
 import ./needle
 import ./report/replay
 import ./rules/entry { Entry }
+import ./rules/paused_day { PausedDay }
 import ./rules/review { Review }
 import ./rules/round { Round }
 import ./rules/storm { Rain, Seed, Storm }
@@ -18,7 +20,7 @@ const clearing_ms = 2500
 
 pub type Phase = welcome | playing | paused | clearing | finished
 
-// The storm that the page's link names, until it has been played.
+// The storm that the page's link names, until it has been played or a day is picked up.
 var invitation = Invitation.read(router.query("rain"), router.query("storm"))
 
 pub var phase = Phase.welcome
@@ -30,6 +32,9 @@ pub var review: Review? = none
 pub var ms_since_dusk = 0
 pub var is_new_best = false
 pub var is_lost = false  // The day belongs in the almanac, but the browser wouldn't save it.
+
+// A day gets its id when it's first paused, and has the same one in any tab that picks it up.
+var day_id: Text? = none
 
 // From the moment that a day is over, it can't be paused or given up, and a dealt one has counted.
 tested claim if @round is some(today) and today.is_over() {
@@ -48,20 +53,54 @@ pub fn start() {
   @is_dealt = @invited_seed is none
   @seed = @invited_seed else Dealer.deal()
   if not @is_dealt { @invitation = none }
-  @round = Round(Storm(@rain, @seed))
-  @review = none
-  @ms_since_dusk = 0
-  @phase = :playing
-  needle.move_to(50.0)
+  @day_id = none
+  kept.clear()
+  begin(Round(Storm(@rain, @seed)), 50.0)
   Window.focus("needle")
 }
 
+pub fn pick_up(day: PausedDay) {
+  @invitation = none
+  @rain = day.rain
+  @seed = day.seed
+  @is_dealt = day.is_dealt
+  @day_id = day.id
+  begin(day.round(), day.needle)
+  @phase = :paused
+}
+
+fn begin(take round: Round, needle_position: F64) {
+  @round = round
+  @review = none
+  @ms_since_dusk = 0
+  @phase = :playing
+  needle.move_to(needle_position)
+}
+
 pub fn pause() {
-  if @phase == :playing { @phase = :paused }
+  if @phase != :playing { return }
+  @phase = :paused
+  today = @round else panic("no day is being played")
+  id = @day_id else "{Clock.now().ms()}-{@seed}"
+  @day_id = id
+  kept.keep(PausedDay {
+    id,
+    rain: @rain,
+    seed: @seed,
+    is_dealt: @is_dealt,
+    elapsed_ms: today.elapsed_ms,
+    needles: today.needles,
+    needle: needle.position,
+  })
 }
 
 pub fn resume() {
   if @phase == :paused { @phase = :playing }
+}
+
+pub fn give_up() {
+  if @day_id is some(id) { kept.forget(id) }
+  leave()
 }
 
 pub fn leave() {
@@ -97,6 +136,7 @@ fn end_day(take review: Review) {
   @is_new_best = @is_dealt and bests.record(@rain, review.errors.player)
   entry = Entry { seed: @seed, needles: review.round.needles }
   @is_lost = @is_dealt and not archive.enter(@rain, entry)
+  if @day_id is some(id) { kept.forget(id) }
   replay.rewind(review)
   @review = review
   @phase = :clearing

@@ -9,7 +9,7 @@ const side_margin = 0.14
 const points_per_press = 2.0
 const points_per_second = 70.0
 
-var position = 50.0
+pub var position = 50.0
 var is_left_held = false
 var is_right_held = false
 

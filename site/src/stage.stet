@@ -21,10 +21,14 @@ live sample_storm = Storm(game.rain, 7)
 fn paint(canvas: HTMLCanvasElement) {
   pen = canvas.get_context("2d") else return
   is_still = Window.matches_media("(prefers-reduced-motion: reduce)")
+  var was_paused = false
   loop {
     now = await Window.next_frame()
-    if game.phase == :paused { continue }
-    draw(pen, if is_still { 0.0 } else { now })
+
+    // A pause is painted once, since a day that has just been picked up isn't on the canvas yet.
+    is_paused = game.phase == :paused
+    if not (is_paused and was_paused) { draw(pen, if is_still { 0.0 } else { now }) }
+    was_paused = is_paused
   }
 }
 

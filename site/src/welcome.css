@@ -22,6 +22,8 @@ p { margin: 0; }
 .row { --gap: 0.5rem; justify-content: center; }
 .row button { min-height: 2.75rem; }
 .primary { padding-inline: 2rem; font-size: 1.05rem; }
+.offer { flex: 1 0 100%; flex-direction: column; gap: 0; height: auto; padding-block: 0.3rem; }
+.offer small { font-weight: 400; }
 
 /* On a phone the card would hide the whole sky, so it sits over the street. */
 @media (width < 40rem) {

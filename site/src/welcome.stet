@@ -1,9 +1,11 @@
 // The card that explains the game and starts it.
+import storage
 import ./almanac/almanac
 import ./bests { best_in }
 import ./game
+import ./kept
 import ./rules/storm { Rain }
-import ./wording { link_notice, tenths }
+import ./wording { link_notice, tenths, time_of_day }
 
 table outlook(rain: Rain) -> Str {
   :drizzle    => "Long spells, and big changes."
@@ -34,9 +36,28 @@ pub view Welcome() {
       <p class="best badge">"Your best: {tenths(best)} points out"</p>
     }
     <div class="row">
+      <Offer/>
       <button class="primary" autofocus on.click={game.start()}>"Start the day"</button>
       <button id="open-almanac" on.click={almanac.open()}>"Almanac"</button>
     </div>
     <small class="muted">"Move the mouse, drag, or hold ← →. A day takes 72 seconds."</small>
   </section>
+}
+
+view Offer() {
+  var offered = kept.day()
+  live _other_tabs = storage.watch(kept.day_key, on.outside_change: @offered = kept.day())
+
+  // A tab that has been asleep may not have heard what the others did.
+  fn pick_up() {
+    @offered = kept.day()
+    if @offered is some(day) { game.pick_up(day) }
+  }
+
+  if @offered is some(day) {
+    <button class="offer" aria-label="Pick up your day" aria-describedby="offered" on.click={pick_up()}>
+      "Pick up your day "
+      <small id="offered">"{day.rain.label}, paused at {time_of_day(day.needles.size)}"</small>
+    </button>
+  }
 }

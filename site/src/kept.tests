@@ -1,0 +1,168 @@
+import test_tabs { BrowserTab, css, wait }
+import ./almanac/helpers as almanac_helpers { rows, save_idle_day, saved_keys }
+import ./dealer { Dealer }
+import ./helpers { StackedDeck, open_small, start_day }
+import ./wording { link_notice }
+
+with test_tabs, Dealer = StackedDeck { seeds: [1381063, 1596369] }
+
+fn offers(tab: BrowserTab) -> List<Text> { tab.texts(css(".offer small")) }
+
+fn readings(tab: BrowserTab) -> List<Text> {
+  tab.texts(css(".tally, .reading, .clock, .time-left"))
+}
+
+fn errors(tab: BrowserTab) -> List<Text> { tab.texts(css(".figures dt + dd"))[..2] }
+
+fn chosen_rain(tab: BrowserTab) -> List<Text> { tab.texts(css(".welcome [aria-pressed=true]")) }
+
+// Plays a dealt downpour with an idle needle, and leaves it paused.
+fn pause_after(time: Duration) -> BrowserTab {
+  tab = start_day()
+  wait(time)
+  tab.click("Pause")
+  tab
+}
+
+fn carry_on(tab: BrowserTab, time: Duration) {
+  tab.click("Carry on")
+  wait(time)
+}
+
+test "a dealt day is picked up after a reload, and counts like any other" {
+  set_time_limit(180s)
+  tab = pause_after(26s)
+  tab.reload()
+  expect offers(tab) == ["Downpour, paused at 12:20 pm"]
+  tab.click("Pick up your day")
+  wait(2s)
+  expect tab.is_visible("Rain stopped play")
+  expect readings(tab) == ["50 dogs", "50% cats", "12:20 pm", "46 s left", "52 cats"]
+
+  carry_on(tab, 49s)
+  expect tab.is_visible("Rainfall: 159 cats, 126 dogs")
+  expect errors(tab) == ["26.2 points", "9.5 points"]
+  tab.reload()
+  expect offers(tab).is_empty() and tab.texts(css(".best")) == ["Your best: 26.2 points out"]
+  tab.click("Almanac")
+  expect rows(tab) == ["Day 1 1381063 26.2 9.5 16.7 3 of 4 0 7 12"]
+}
+
+test "a day brings back its needle and its rain, and sets the page's link aside"
+    with Dealer = StackedDeck { seeds: [1596369, 1500000] } {
+  set_time_limit(240s)
+  first = open_small("/")
+  first.click("Drizzle")
+  first.click("Start the day")
+  wait(26s)
+  first.type("Your forecast, in percent cats", "20")
+  wait(10s)
+  first.click("Pause")
+  first.close()
+
+  tab = open_small("/?rain={each("cloudburst", "drizzle")}&storm=42")
+  expect tab.has_text(css(".outlook"), "You’ve been sent storm no. 42.")
+  expect offers(tab) == ["Drizzle, paused at 2:00 pm"]
+  tab.click("Pick up your day")
+  expect readings(tab) == ["30 dogs", "20% cats", "2:00 pm", "36 s left", "71 cats"]
+  carry_on(tab, 39s)
+  expect errors(tab) == ["20.3 points", "9.8 points"] and not tab.is_visible(link_notice)
+  expect tab.texts(css(".chases strong")) == ["4 dogs in a row, at 12:06 pm."]
+
+  tab.click("Another day")
+  wait(72s)
+  expect saved_keys(tab) == ["almanac/drizzle/1/1596369", "almanac/drizzle/2/1500000"]
+}
+
+test "a day from a link is still one, after being picked up twice" {
+  set_time_limit(180s)
+  first = start_day(address: "/?rain=cloudburst&storm=1305033")
+  wait(12s)
+  first.click("Pause")
+  first.close()
+
+  second = open_small("/")
+  expect offers(second) == ["Cloudburst, paused at 10:00 am"]
+  second.click("Pick up your day")
+  carry_on(second, 48s)
+  second.hide()
+  second.close()
+
+  tab = open_small("/")
+  expect offers(tab) == ["Cloudburst, paused at 6:00 pm"]
+  tab.click("Pick up your day")
+  expect tab.texts(css(".tally")) == ["249 dogs", "149 cats"]
+  carry_on(tab, 15s)
+  expect errors(tab) == ["28.0 points", "10.5 points"] and tab.is_visible(link_notice)
+  expect tab.stored(:local, "bests") is none and saved_keys(tab).is_empty()
+  tab.click("Change the rain")
+  expect offers(tab).is_empty()
+}
+
+test "the offer outlasts choosing a rain and clearing an almanac, but not giving the day up" {
+  set_time_limit(120s)
+  tab = pause_after(3s)
+  save_idle_day(tab, :downpour, 1, 1381063)
+  tab.reload()
+  for button in ["Drizzle", "Almanac", "Downpour", "Clear this almanac", "Clear it", "Back"] {
+    tab.click(button)
+  }
+
+  expect offers(tab) == ["Downpour, paused at 8:30 am"] and chosen_rain(tab) == ["Drizzle"]
+  tab.click("Pick up your day")
+  tab.click("Give up this day")
+  expect offers(tab).is_empty() and chosen_rain(tab) == ["Downpour"]
+  tab.reload()
+  expect offers(tab).is_empty() and chosen_rain(tab) == ["Downpour"]
+}
+
+test "starting another day drops the kept one at once" {
+  set_time_limit(120s)
+  tab = pause_after(3s)
+  tab.reload()
+  tab.click("Drizzle")
+  tab.click("Start the day")
+  expect tab.stored(:unsent, day_key) is none
+  wait(12s)
+  tab.click("Pause")
+  tab.reload()
+  expect offers(tab) == ["Drizzle, paused at 10:00 am"]
+}
+
+test "a day that's paused before any animal is counted comes back" {
+  tab = pause_after(0s)
+  tab.reload()
+  expect offers(tab) == ["Downpour, paused at 8:00 am"]
+  tab.click("Pick up your day")
+  expect readings(tab) == ["0 dogs", "50% cats", "8:00 am", "72 s left", "0 cats"]
+}
+
+test "a damaged day isn't offered, and another can be started" {
+  tab = pause_after(1s)
+  text = tab.stored(:unsent, day_key) else panic("nothing was kept")
+  tab.store(:unsent, day_key, each(text.first_bytes(60), text.replace("[50,", "[")))
+  tab.reload()
+  expect offers(tab).is_empty()
+  tab.click("Start the day")
+  wait(1s)
+  expect tab.texts(css(".clock")) == ["8:10 am"]
+}
+
+test "if the browser won't save, a pause looks the same, and the day carries on to its paper"
+    with Dealer = StackedDeck { seeds: [1381063, 1381063] } {
+  set_time_limit(180s)
+  tab = pause_after(26s)
+  screen = tab.screen()
+  tab.click("Give up this day")
+  expect offers(tab).is_empty()
+  tab.close()
+
+  full = open_small("/")
+  full.set_storage_full(true)
+  full.click("Start the day")
+  wait(26s)
+  full.click("Pause")
+  expect full.screen() == screen and full.stored(:unsent, day_key) is none
+  carry_on(full, 49s)
+  expect errors(full) == ["26.2 points", "9.5 points"]
+}
