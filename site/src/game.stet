@@ -36,6 +36,9 @@ pub var is_lost = false  // The day belongs in the almanac, but the browser woul
 // A day gets its id when it's first paused, and has the same one in any tab that picks it up.
 var day_id: Text? = none
 
+// A pause gives the focus back to where it was, but the button that picked a day up has gone.
+var is_focus_lost = false
+
 // From the moment that a day is over, it can't be paused or given up, and a dealt one has counted.
 tested claim if @round is some(today) and today.is_over() {
   @phase is not (:playing | :paused)
@@ -67,6 +70,7 @@ pub fn pick_up(day: PausedDay) {
   @day_id = day.id
   begin(day.round(), day.needle)
   @phase = :paused
+  @is_focus_lost = true
 }
 
 fn begin(take round: Round, needle_position: F64) {
@@ -74,6 +78,7 @@ fn begin(take round: Round, needle_position: F64) {
   @review = none
   @ms_since_dusk = 0
   @phase = :playing
+  @is_focus_lost = false
   needle.move_to(needle_position)
 }
 
@@ -95,7 +100,10 @@ pub fn pause() {
 }
 
 pub fn resume() {
-  if @phase == :paused { @phase = :playing }
+  if @phase != :paused { return }
+  @phase = :playing
+  if @is_focus_lost { Window.focus("needle") }
+  @is_focus_lost = false
 }
 
 pub fn give_up() {

@@ -166,3 +166,24 @@ test "if the browser won't save, a pause looks the same, and the day carries on 
   carry_on(full, 49s)
   expect errors(full) == ["26.2 points", "9.5 points"]
 }
+
+test "the keyboard picks a day up, and then has the needle" {
+  set_time_limit(120s)
+  tab = pause_after(1s)
+  tab.reload()
+  expect tab.is_focused("Start the day")
+  tab.press("right")
+  tab.press("shift+tab")
+  tab.press("enter")
+  expect tab.is_focused("Carry on")
+  tab.press(each("enter", "p", "escape"))
+  expect tab.is_focused(css("#needle"))
+  tab.press("left")
+  wait(1s)
+  expect tab.texts(css(".reading, .clock")) == ["48% cats", "8:20 am"]
+
+  // A later pause gives the focus back as any other does.
+  tab.click("Pause")
+  tab.click("Carry on")
+  expect tab.is_focused("Pause")
+}

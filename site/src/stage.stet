@@ -27,7 +27,10 @@ fn paint(canvas: HTMLCanvasElement) {
 
     // A pause is painted once, since a day that has just been picked up isn't on the canvas yet.
     is_paused = game.phase == :paused
-    if not (is_paused and was_paused) { draw(pen, if is_still { 0.0 } else { now }) }
+    if not (is_paused and was_paused) {
+      draw(pen, if is_still { 0.0 } else { now })
+    }
+
     was_paused = is_paused
   }
 }

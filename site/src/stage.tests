@@ -94,3 +94,24 @@ test "random clicks and keys break nothing" {
   set_time_limit(180s)
   open_small("/").run_random_steps(40)
 }
+
+test "a day that's picked up has its own animals in the window, even before it carries on" {
+  set_time_limit(180s)
+  animals = Storm(:cloudburst, 4).animals
+  tab = start_day(address: "/?rain=cloudburst&storm=4")
+  wait(5s)
+  tab.click("Pause")
+  tab.visit("/")
+  wait(200ms)
+  tab.click("Pick up your day")
+  wait(200ms)
+  box = tab.bounding_box(css("canvas"))
+  for tick in 40..50 {
+    if animals[tick] is not none {
+      expect (tick, species_seen(tab, css("canvas"), box, tick, 50 - tick)) == (tick, animals[tick])
+    }
+  }
+
+  tab.click("Carry on")
+  watch(tab, animals, 50, 70)
+}

@@ -36,7 +36,13 @@ p { margin: 0; }
   .row button { padding-inline: 0.6rem; }
 }
 
+/* Someone with a day to pick up has read the introduction, and a short screen needs the room. */
+@media (height < 42rem) {
+  .welcome:has(.offer) .introduction { display: none; }
+}
+
 @media (height < 32rem) {
+  .offer { flex: none; }
   .welcome { width: min(44rem, 100% - 2.25rem); gap: 0.35rem; padding-block: 0.5rem; }
   h2 { font-size: 1.2rem; }
 }

@@ -16,7 +16,7 @@ table outlook(rain: Rain) -> Str {
 pub view Welcome() {
   <section class="welcome paper light">
     <h2>"It’s raining cats and dogs."</h2>
-    <p>
+    <p class="introduction">
       "But how much of it is cats? Keep the needle on your best guess. The mix holds for a while, "
       "then shifts without warning, and a statistical forecaster is watching the same sky."
     </p>
@@ -55,7 +55,12 @@ view Offer() {
   }
 
   if @offered is some(day) {
-    <button class="offer" aria-label="Pick up your day" aria-describedby="offered" on.click={pick_up()}>
+    <button
+      class="offer"
+      aria-label="Pick up your day"
+      aria-describedby="offered"
+      on.click={pick_up()}
+    >
       "Pick up your day "
       <small id="offered">"{day.rain.label}, paused at {time_of_day(day.needles.size)}"</small>
     </button>

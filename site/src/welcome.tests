@@ -1,5 +1,5 @@
-import test_tabs { css }
-import ./helpers { open_small }
+import test_tabs { css, wait }
+import ./helpers { open_small, start_day }
 
 with test_tabs
 
@@ -40,5 +40,25 @@ test "at every width, the cards hold their words and each rain's button is insid
   for width in widths {
     tab.resize(width, 568)
     expect (width, tab.overflows_horizontally(css("dialog"))) == (width, false)
+  }
+}
+
+test "a day to pick up fits a phone too, beside a link's notice and a best" {
+  set_time_limit(120s)
+  tab = start_day(address: "/?rain=cloudburst&storm=1999999")
+  tab.store(:local, "bests", `{"errors":{"cloudburst":200}}`)
+  wait(12s)
+  tab.click("Pause")
+  for (width, height) in [(280, 568), (320, 568), (375, 553), (360, 680), (667, 375), (844, 390)] {
+    tab.resize(width, height)
+    tab.reload()
+    expect tab.is_visible("Cloudburst, paused at 10:00 am") and tab.count(css(".best")) == 1
+    expect (width, tab.overflows_horizontally(css(".welcome"))) == (width, false)
+    card = tab.bounding_box(css(".welcome"))
+    for box in tab.bounding_boxes(css(".welcome h2, .welcome button, .offer small")) {
+      expect (width, card.y <= box.y and box.y + box.height <= card.y + card.height)
+        == (width, true)
+      expect (width, card.x <= box.x and box.x + box.width <= card.x + card.width) == (width, true)
+    }
   }
 }
