@@ -33,7 +33,7 @@ claim never uses sound.call except [game.play_step]
 
 // A storm from a link never changes a saved best.
 claim before bests.record(_, _) { game.is_dealt }
-claim never uses Storage.set except [bests.record, archive.enter, archive.clear, kept.keep, kept.clear]
+claim never uses Storage.set except [bests.record, archive.enter, archive.clear, kept.keep, kept.clear, kept.finish]
 
 // Only a dealt day is entered in the almanac, under its own rain and storm, and only as it ends.
 claim before archive.enter(rain, entry) {
@@ -50,7 +50,8 @@ claim before archive.clear(_) { dialog.confirm returned true }
 // Only a pause keeps a day. It goes only when a day is started, is over or is given up.
 claim never uses kept.keep except [game.pause]
 claim never uses kept.clear except [game.start, kept.forget]
-claim never uses kept.forget except [game.end_day, game.give_up]
+claim never uses kept.forget except [game.give_up, kept.finish]
+claim never uses kept.finish except [game.end_day]
 
 with Dealer = RandomDealer {}
 

@@ -32,6 +32,7 @@ pub var review: Review? = none
 pub var ms_since_dusk = 0
 pub var is_new_best = false
 pub var is_lost = false  // The day belongs in the almanac, but the browser wouldn't save it.
+pub var is_repeat = false  // Another tab had the same day, and finished it first.
 
 // A day gets its id when it's first paused, and has the same one in any tab that picks it up.
 var day_id: Text? = none
@@ -39,11 +40,12 @@ var day_id: Text? = none
 // A pause gives the focus back to where it was, but the button that picked a day up has gone.
 var is_focus_lost = false
 
-// From the moment that a day is over, it can't be paused or given up, and a dealt one has counted.
+// From the moment that a day is over, it can't be paused or given up, and a dealt one has counted,
+// unless another tab finished it first.
 tested claim if @round is some(today) and today.is_over() {
   @phase is not (:playing | :paused)
     and @review is some(judged)
-    and if @is_dealt {
+    and if @is_dealt and not @is_repeat {
       bests.best_in(@rain) is some(best) and best <= judged.errors.player
     }
 }
@@ -141,10 +143,12 @@ fn play_step(edit round: Round, ms: Size, percent: Percent) {
 }
 
 fn end_day(take review: Review) {
-  @is_new_best = @is_dealt and bests.record(@rain, review.errors.player)
+  @is_repeat = @day_id is some(id) and kept.is_finished(id)
+  if @day_id is some(id) { kept.finish(id) }
+  does_count = @is_dealt and not @is_repeat
+  @is_new_best = does_count and bests.record(@rain, review.errors.player)
   entry = Entry { seed: @seed, needles: review.round.needles }
-  @is_lost = @is_dealt and not archive.enter(@rain, entry)
-  if @day_id is some(id) { kept.forget(id) }
+  @is_lost = does_count and not archive.enter(@rain, entry)
   replay.rewind(review)
   @review = review
   @phase = :clearing

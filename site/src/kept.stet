@@ -3,6 +3,7 @@
 import ./rules/paused_day { PausedDay }
 
 pub const day_key = "paused-day"
+const finished_prefix = "finished/"
 
 // It's read afresh each time, since another tab may have changed it.
 pub fn day() -> PausedDay? { PausedDay.read(try Storage.get(:unsent, day_key)) }
@@ -11,7 +12,7 @@ pub fn day() -> PausedDay? { PausedDay.read(try Storage.get(:unsent, day_key)) }
 pub fn keep(paused: PausedDay) {
   claim before Storage.set(_, key, text) { key == day_key and text == paused.write() }
 
-  _ = Storage.set(:unsent, day_key, paused.write())
+  if not is_finished(paused.id) { _ = Storage.set(:unsent, day_key, paused.write()) }
 }
 
 pub fn clear() {
@@ -24,3 +25,13 @@ pub fn clear() {
 pub fn forget(id: Str) {
   if day()?.id == id { clear() }
 }
+
+// A tab may pick up a day that another still has, and the other may sleep through all that follows.
+// So a finished day leaves a mark for good. It's in the almanac's area, so that a crash which takes
+// the day's entry takes its mark too.
+pub fn finish(id: Str) {
+  forget(id)
+  _ = Storage.set(:local, "{finished_prefix}{id}", "yes")
+}
+
+pub fn is_finished(id: Str) -> Bool { Storage.get(:local, "{finished_prefix}{id}") is not none }

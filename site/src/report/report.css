@@ -9,7 +9,7 @@ header {
 header .row { --gap: 0.25rem; }
 h2 { margin: 0; font-size: clamp(1.6rem, 3vw, 2.2rem); line-height: 1.15; outline: none; }
 hgroup p { margin: 0.2rem 0 0; color: var(--ink); font-size: 1.05rem; }
-hgroup .link-notice { color: var(--muted-foreground); font-size: 0.82rem; }
+hgroup .link-notice, hgroup .repeat-notice { color: var(--muted-foreground); font-size: 0.82rem; }
 hgroup .edition { color: var(--player); font: italic 1.1rem var(--font-heading); }
 hgroup .lost-notice { color: var(--player); font-size: 0.9rem; }
 

@@ -72,6 +72,9 @@ pub view Report(review: Review, rain: Rain, seed: Seed, edition: Edition) {
 
 view Notices() {
   if not game.is_dealt { <p class="link-notice">{link_notice}</p> }
+  if game.is_dealt and game.is_repeat {
+    <p class="repeat-notice">"You’ve already finished this day in another tab, so it doesn’t count again."</p>
+  }
   if game.is_lost {
     <p class="lost-notice" role="alert">
       "This browser wouldn’t save the day, so it couldn’t be kept in your almanac."
