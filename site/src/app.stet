@@ -33,7 +33,15 @@ claim never uses sound.call except [game.play_step]
 
 // A storm from a link never changes a saved best.
 claim before bests.record(_, _) { game.is_dealt }
-claim never uses Storage.set except [bests.record, archive.enter, archive.clear, kept.keep, kept.clear, kept.finish]
+
+claim never uses Storage.set except [
+  bests.record,
+  archive.enter,
+  archive.clear,
+  kept.keep,
+  kept.clear,
+  kept.finish,
+]
 
 // Only a dealt day is entered in the almanac, under its own rain and storm, and only as it ends.
 claim before archive.enter(rain, entry) {
@@ -46,6 +54,21 @@ claim never uses archive.enter except [game.end_day]
 // day, all that's ever written is a clearing that the player has said yes to.
 claim never uses bests.record except [game.end_day]
 claim before archive.clear(_) { dialog.confirm returned true }
+
+// A day that another tab has finished doesn't count again.
+claim before bests.record(_, _) { not game.is_repeat }
+claim before archive.enter(_, _) { not game.is_repeat }
+
+// What's kept is the game's day as it stands, and a day from a link is kept as one.
+claim before kept.keep(day) {
+  day.rain == game.rain
+    and day.seed == game.seed
+    and day.is_dealt == game.is_dealt
+    and day.needle == needle.position
+    and game.round is some(today)
+    and day.elapsed_ms == today.elapsed_ms
+    and day.needles == today.needles
+}
 
 // Only a pause keeps a day. It goes only when a day is started, is over or is given up.
 claim never uses kept.keep except [game.pause]

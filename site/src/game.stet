@@ -31,7 +31,7 @@ pub var round: Round? = none
 pub var review: Review? = none
 pub var ms_since_dusk = 0
 pub var is_new_best = false
-pub var is_lost = false  // The day belongs in the almanac, but the browser wouldn't save it.
+pub var is_lost = false    // The day belongs in the almanac, but the browser wouldn't save it.
 pub var is_repeat = false  // Another tab had the same day, and finished it first.
 
 // A day gets its id when it's first paused, and has the same one in any tab that picks it up.
@@ -65,6 +65,11 @@ pub fn start() {
 }
 
 pub fn pick_up(day: PausedDay) {
+  // The day comes back paused, a day from a link is still one, and the page's link is set aside.
+  claim @phase == :paused and @invitation is none
+  claim @rain == day.rain and @seed == day.seed and @is_dealt == day.is_dealt
+  claim @round is some(today) and identical(today, day.round())
+
   @invitation = none
   @rain = day.rain
   @seed = day.seed
@@ -145,10 +150,9 @@ fn play_step(edit round: Round, ms: Size, percent: Percent) {
 fn end_day(take review: Review) {
   @is_repeat = @day_id is some(id) and kept.is_finished(id)
   if @day_id is some(id) { kept.finish(id) }
-  does_count = @is_dealt and not @is_repeat
-  @is_new_best = does_count and bests.record(@rain, review.errors.player)
+  @is_new_best = @is_dealt and not @is_repeat and bests.record(@rain, review.errors.player)
   entry = Entry { seed: @seed, needles: review.round.needles }
-  @is_lost = does_count and not archive.enter(@rain, entry)
+  @is_lost = @is_dealt and not @is_repeat and not archive.enter(@rain, entry)
   replay.rewind(review)
   @review = review
   @phase = :clearing

@@ -1,9 +1,15 @@
 // The one paused day that the browser keeps. A phone may kill its browser soon after a pause, so
 // the day is in the `:unsent` area, which outlasts that.
+import ./rules/ledger { key_prefix }
 import ./rules/paused_day { PausedDay }
 
 pub const day_key = "paused-day"
 const finished_prefix = "finished/"
+
+// Neither kind of key is the bests', or one of the almanac's.
+claim day_key != "bests" and not day_key.starts_with(key_prefix)
+claim not "bests".starts_with(finished_prefix)
+claim not finished_prefix.starts_with(key_prefix) and not key_prefix.starts_with(finished_prefix)
 
 // It's read afresh each time, since another tab may have changed it.
 pub fn day() -> PausedDay? { PausedDay.read(try Storage.get(:unsent, day_key)) }
@@ -30,6 +36,8 @@ pub fn forget(id: Str) {
 // So a finished day leaves a mark for good. It's in the almanac's area, so that a crash which takes
 // the day's entry takes its mark too.
 pub fn finish(id: Str) {
+  claim before Storage.set(_, key, _) { key == day_key or key.starts_with(finished_prefix) }
+
   forget(id)
   _ = Storage.set(:local, "{finished_prefix}{id}", "yes")
 }

@@ -73,7 +73,9 @@ pub view Report(review: Review, rain: Rain, seed: Seed, edition: Edition) {
 view Notices() {
   if not game.is_dealt { <p class="link-notice">{link_notice}</p> }
   if game.is_dealt and game.is_repeat {
-    <p class="repeat-notice">"You’ve already finished this day in another tab, so it doesn’t count again."</p>
+    <p class="repeat-notice">
+      "You’ve already finished this day in another tab, so it doesn’t count again."
+    </p>
   }
   if game.is_lost {
     <p class="lost-notice" role="alert">

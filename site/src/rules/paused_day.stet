@@ -1,7 +1,7 @@
 // What the browser keeps of a paused day. The tallies and the forecaster follow from the storm and
 // the player's trace, so they're made again from those, and can't disagree with them.
 import json { Json }
-import ./round { Round, day_ms }
+import ./round { Round, day_ms, is_fixed_by_trace }
 import ./storm { Rain, Seed, Storm }
 import ./units { Percent, ms_per_tick }
 
@@ -22,8 +22,22 @@ pub data PausedDay {
 
 pub PausedDay is Json { is_saved = true }
 
-pub fn PausedDay.write(self) -> Text { json.encode(self) }
+pub fn PausedDay.write(self) -> Text {
+  claim PausedDay.read(result) == self
+
+  json.encode(self)
+}
 
 pub fn PausedDay.read(text: Str) -> PausedDay? { json.try_decode<PausedDay>(text) }
 
 pub fn PausedDay.round(self) -> Round { Round.replay(Storm(@rain, @seed), @needles, @elapsed_ms) }
+
+// The round that's made again is the very one that was paused. So the same frames and needles take
+// both to the same review.
+pub proof fn comes_back_alike(day: PausedDay, paused: Round) {
+  require identical(paused.storm, Storm(day.rain, day.seed))
+  require day.elapsed_ms == paused.elapsed_ms and day.needles == paused.needles
+  claim if day.round() returns again { identical(again, paused) }
+
+  if day.round() returns again { is_fixed_by_trace(again, paused) }
+}
