@@ -263,3 +263,42 @@ test "a welcome follows another tab's pauses, and never picks up a day that has 
   welcome.click("Pick up your day")
   expect offers(welcome).is_empty() and welcome.is_visible("Start the day")
 }
+
+fn hold(tab: BrowserTab, key: Str, time: Duration) {
+  tab.key_down(key)
+  wait(time)
+  tab.key_up(key)
+}
+
+// At 25 frames a second, the pause comes partway through a tick, with the needle between two
+// points.
+fn paper_after_pause(is_picked_up: Bool) -> Text {
+  tab = open_small("/?rain=cloudburst&storm=1305033")
+  tab.set_frame_rate(25)
+  tab.click("Start the day")
+  wait(1s)
+  hold(tab, "right", 160ms)
+  tab.click("Pause")
+  day = PausedDay.read(tab.stored(:unsent, day_key) else "") else panic("nothing was kept")
+  expect day.elapsed_ms % 100 != 0 and day.needle != day.needle.round()
+  if is_picked_up {
+    tab.reload()
+    tab.click("Pick up your day")
+  }
+
+  wait(840ms)
+  tab.click("Carry on")
+  hold(tab, "right", 160ms)
+  wait(840ms)
+  tab.set_frame_rate(10)
+  wait(74s)
+  expect tab.is_visible("Another day")
+  paper = tab.screen()
+  tab.close()
+  paper
+}
+
+test "a day that's picked up gets the same paper as after an ordinary pause" {
+  set_time_limit(240s)
+  expect paper_after_pause(true) == paper_after_pause(false)
+}
