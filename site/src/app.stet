@@ -43,6 +43,9 @@ claim never uses Storage.set except [
   kept.finish,
 ]
 
+// Whatever is saved goes in the one area that outlasts a killed browser.
+claim before Storage.set(area, _, text) { area == :unsent or text is none }
+
 // Only a dealt day is entered in the almanac, under its own rain and storm, and only as it ends.
 claim before archive.enter(rain, entry) {
   game.is_dealt and rain == game.rain and entry.seed == game.seed
