@@ -34,6 +34,8 @@ claim never uses sound.call except [game.play_step]
 // A storm from a link never changes a saved best.
 claim before bests.record(_, _) { game.is_dealt }
 
+// Each of these saves only in `:unsent`, the one area that outlasts a killed browser, and has a
+// claim that says so. A proof can't see a slot's area, so for the bests that's only tested.
 claim never uses Storage.set except [
   bests.record,
   archive.enter,
@@ -42,9 +44,6 @@ claim never uses Storage.set except [
   kept.clear,
   kept.finish,
 ]
-
-// Whatever is saved goes in the one area that outlasts a killed browser.
-claim before Storage.set(area, _, text) { area == :unsent or text is none }
 
 // Only a dealt day is entered in the almanac, under its own rain and storm, and only as it ends.
 claim before archive.enter(rain, entry) {

@@ -7,9 +7,14 @@ import ./rules/storm { Rain }
 data Bests { errors: Map<Text, Size> = Map() }
 Bests is Json
 
-live saved = storage.slot("bests", Bests {})
+// The `:unsent` area outlasts a killed browser. What earlier versions of the page saved in `:local`
+// is only read.
+live saved = storage.slot("bests", Bests {}, area: :unsent)
+live saved_earlier = storage.slot("bests", Bests {})
 
-pub fn best_in(rain: Rain) -> Size? { @saved.value.errors.get(rain.name) }
+pub fn best_in(rain: Rain) -> Size? {
+  [@saved.value, @saved_earlier.value].filter_map(bests => bests.errors.get(rain.name)).min()
+}
 
 // Returns true if this beat an earlier best.
 pub fn record(rain: Rain, error: Size) -> Bool {

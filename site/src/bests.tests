@@ -1,4 +1,4 @@
-import test_tabs { BrowserTab, css, wait }
+import test_tabs { BrowserTab, TabStorageArea, css, wait }
 import ./helpers { finish_day, open_small, start_day }
 
 with test_tabs
@@ -9,9 +9,9 @@ const notice = "A storm from a link doesn’t count toward your best."
 
 // A test's random numbers are the same on every run, so the tab that's opened after this is always
 // dealt storm 1381063. Left at 50% in a downpour, the needle is then 26.2 points out.
-fn save_earlier(text: Str?) {
+fn save_earlier(text: Str?, area: TabStorageArea = :unsent) {
   earlier = open_small("/")
-  earlier.store(:local, "bests", text)
+  earlier.store(area, "bests", text)
   earlier.close()
 }
 
@@ -25,7 +25,7 @@ fn error_shown(tab: BrowserTab) -> Text { tab.texts(css(".figures .player"))[0] 
 test "a better day replaces the best for its own rain, and a worse one doesn't" {
   set_time_limit(180s)
   (before, after, is_better) = each((263, "26.2", true), (120, "12.0", false))
-  save_earlier("\{\"errors\":\{\"downpour\":{before}}}")
+  save_earlier("\{\"errors\":\{\"downpour\":{before}}}", area: each(TabStorageArea.unsent, :local))
   tab = finish_day("/")
   expect error_shown(tab) == "26.2 points"
   expect tab.is_visible("New best") == is_better
@@ -108,11 +108,11 @@ test "a link that was set aside still doesn't count, or repeat the last day's ne
   tab.click("Drizzle")
   play(tab, "Start the day")
   expect tab.is_visible("New best")
-  before = tab.stored(:local, "bests")
+  before = tab.stored(:unsent, "bests")
 
   tab.click("Change the rain")
   tab.click("Cloudburst")
   play(tab, "Start the day")
   expect tab.is_visible(notice) and not tab.is_visible("New best")
-  expect tab.stored(:local, "bests") == before
+  expect tab.stored(:unsent, "bests") == before
 }

@@ -16,13 +16,15 @@ pub fn day() -> PausedDay? { PausedDay.read(try Storage.get(:unsent, day_key)) }
 
 // A browser that won't save doesn't stop a pause, so there's nothing to report.
 pub fn keep(paused: PausedDay) {
-  claim before Storage.set(_, key, text) { key == day_key and text == paused.write() }
+  claim before Storage.set(area, key, text) {
+    area == :unsent and key == day_key and text == paused.write()
+  }
 
   if not is_finished(paused.id) { _ = Storage.set(:unsent, day_key, paused.write()) }
 }
 
 pub fn clear() {
-  claim before Storage.set(_, key, text) { key == day_key and text is none }
+  claim before Storage.set(area, key, text) { area == :unsent and key == day_key and text is none }
 
   _ = Storage.set(:unsent, day_key, none)
 }
@@ -36,10 +38,16 @@ pub fn forget(id: Str) {
 // So a finished day leaves a mark for good. It's in the almanac's area, so that a crash which takes
 // the day's entry takes its mark too.
 pub fn finish(id: Str) {
-  claim before Storage.set(_, key, _) { key == day_key or key.starts_with(finished_prefix) }
+  claim before Storage.set(area, key, _) {
+    area == :unsent and (key == day_key or key.starts_with(finished_prefix))
+  }
 
   forget(id)
-  _ = Storage.set(:local, "{finished_prefix}{id}", "yes")
+  _ = Storage.set(:unsent, "{finished_prefix}{id}", "yes")
 }
 
-pub fn is_finished(id: Str) -> Bool { Storage.get(:local, "{finished_prefix}{id}") is not none }
+// Earlier versions of the page left their marks in `:local`.
+pub fn is_finished(id: Str) -> Bool {
+  key = "{finished_prefix}{id}"
+  Storage.get(:unsent, key) is not none or Storage.get(:local, key) is not none
+}

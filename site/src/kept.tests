@@ -95,7 +95,7 @@ test "a day from a link is still one, after being picked up twice" {
   expect tab.texts(css(".tally")) == ["249 dogs", "149 cats"]
   carry_on(tab, 15s)
   expect errors(tab) == ["28.0 points", "10.5 points"] and tab.is_visible(link_notice)
-  expect tab.stored(:local, "bests") is none and saved_keys(tab).is_empty()
+  expect tab.stored(:unsent, "bests") is none and saved_keys(tab).is_empty()
   tab.click("Change the rain")
   expect offers(tab).is_empty()
 }
@@ -218,6 +218,15 @@ test "a day that's open in two tabs counts only where it's finished first"
   second.click("Pause")
   carry_on(second, 75s)
   expect not second.is_visible(repeat_notice) and saved_keys(second).size == 2
+}
+
+test "it doesn't count again if an earlier version of the page has finished it" {
+  set_time_limit(180s)
+  tab = pause_after(1s)
+  day = PausedDay.read(tab.stored(:unsent, day_key) else "") else panic("nothing was kept")
+  tab.store(:local, "finished/{day.id}", "yes")
+  carry_on(tab, 74s)
+  expect tab.is_visible(repeat_notice) and saved_keys(tab).is_empty()
 }
 
 test "it counts once if both tabs play it at the same time" {

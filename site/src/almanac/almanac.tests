@@ -1,7 +1,7 @@
 import test_tabs { BrowserTab, css, wait }
 import ../dealer { Dealer }
 import ../helpers { StackedDeck, open_small, play_out, start_day }
-import ./helpers as almanac_helpers { everything_saved, rows, save_idle_day }
+import ./helpers as almanac_helpers { everything_saved, rows, save_idle_day, saved_keys }
 
 with test_tabs, Dealer = StackedDeck { seeds: [1381063, 1500000] }
 
@@ -56,8 +56,8 @@ test "a day that can't be read is left out, and its number isn't used again" {
   set_time_limit(180s)
   tab = open_small("/")
   for number in 1..=4 { save_idle_day(tab, :downpour, number, 1381063) }
-  tab.store(:local, "almanac/downpour/2/1381063", `{"seed":1381063,"needles":[50,5`)
-  tab.store(:local, "almanac/downpour/4/1381063", `{"seed":1381063,"needles":[50]}`)
+  tab.store(:unsent, "almanac/downpour/2/1381063", `{"seed":1381063,"needles":[50,5`)
+  tab.store(:unsent, "almanac/downpour/4/1381063", `{"seed":1381063,"needles":[50]}`)
   tab.click("Start the day")
   play_out(tab)
   tab.click("Almanac")
@@ -126,7 +126,7 @@ test "the oldest of 31 days drops out, and clearing empties one rain, but the be
   play_out(tab)
   tab.click("Almanac")
   listed = List.filled_by(30, i => "Day {31 - i} {idle_row}")
-  expect rows(tab) == listed
+  expect rows(tab) == listed and not saved_keys(tab).has("almanac/downpour/1/1381063")
   expect best_shown(tab) == best
 
   saved = everything_saved(tab)
@@ -155,7 +155,7 @@ test "the almanac that's cleared is the one on show, even if none of its days ca
   tab = open_small("/")
   save_idle_day(tab, :downpour, 1, 1381063)
   saved = everything_saved(tab)
-  tab.store(:local, "almanac/drizzle/4/1596369", "raining")
+  tab.store(:unsent, "almanac/drizzle/4/1596369", "raining")
   tab.click("Almanac")
   tab.click("Drizzle")
   expect is_empty(tab)

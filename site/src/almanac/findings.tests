@@ -25,7 +25,7 @@ test "with too few days, the habits and the trend each say how many more they ne
 
   // A day that can't be read doesn't count.
   for number in 2..=5 { save_idle_day(tab, :downpour, number, 1381063) }
-  tab.store(:local, "almanac/downpour/3/1381063", "raining")
+  tab.store(:unsent, "almanac/downpour/3/1381063", "raining")
   expect habits(tab) == ["It needs 1 more day to tell your habits."]
   expect trend(tab) == ["It needs 6 more days to show a trend."]
 }

@@ -1,20 +1,34 @@
 // Steps that the almanac's page tests share.
-import test_tabs { BrowserTab, css }
+import test_tabs { BrowserTab, TabStorageArea, css }
 import ../rules/entry { Entry }
 import ../rules/storm { Rain, Seed }
 import ../rules/units { Percent, day_ticks }
 
 // Saves a day as another tab would have, which is much quicker than playing it.
-pub fn save_day(tab: BrowserTab, rain: Rain, number: Int, seed: Seed, needles: [Percent]) {
-  tab.store(:local, "almanac/{rain.name}/{number}/{seed}", Entry { seed, needles }.write())
+pub fn save_day(
+  tab: BrowserTab,
+  rain: Rain,
+  number: Int,
+  seed: Seed,
+  needles: [Percent],
+  area: TabStorageArea = :unsent,
+) {
+  tab.store(area, "almanac/{rain.name}/{number}/{seed}", Entry { seed, needles }.write())
 }
 
-pub fn save_idle_day(tab: BrowserTab, rain: Rain, number: Int, seed: Seed) {
-  save_day(tab, rain, number, seed, List.filled(day_ticks, Percent(50)))
+pub fn save_idle_day(
+  tab: BrowserTab,
+  rain: Rain,
+  number: Int,
+  seed: Seed,
+  area: TabStorageArea = :unsent,
+) {
+  save_day(tab, rain, number, seed, List.filled(day_ticks, Percent(50)), area: area)
 }
 
 pub fn saved_keys(tab: BrowserTab) -> List<Text> {
-  tab.stored_keys(:local).filter(key => key.starts_with("almanac/"))
+  keys = tab.stored_keys(:local) + tab.stored_keys(:unsent)
+  keys.filter(key => key.starts_with("almanac/") and not key.contains("/removed/"))
 }
 
 // The rows of the almanac that's open. They're read on a wide screen, where they aren't cards.
@@ -26,5 +40,7 @@ pub fn rows(tab: BrowserTab) -> List<Text> {
 }
 
 pub fn everything_saved(tab: BrowserTab) -> List<(Text, Text?)> {
-  tab.stored_keys(:local).map(key => (key, tab.stored(:local, key)))
+  [TabStorageArea.local, :unsent].flat_map(area => {
+    tab.stored_keys(area).map(key => (key, tab.stored(area, key)))
+  })
 }
