@@ -34,8 +34,8 @@ claim never uses sound.call except [game.play_step]
 // A storm from a link never changes a saved best.
 claim before bests.record(_, _) { game.is_dealt }
 
-// Each of these saves only in `:unsent`, the one area that outlasts a killed browser, and has a
-// claim that says so. A proof can't see a slot's area, so for the bests that's only tested.
+// Each of these saves text only in `:unsent`, the one area that outlasts a killed browser, and has
+// a claim that says so. A proof can't see a slot's area, so for the bests that's only tested.
 claim never uses Storage.set except [
   bests.record,
   archive.enter,
@@ -43,6 +43,7 @@ claim never uses Storage.set except [
   kept.keep,
   kept.clear,
   kept.finish,
+  archive.reaches_disk,
 ]
 
 // Only a dealt day is entered in the almanac, under its own rain and storm, and only as it ends.
@@ -51,6 +52,7 @@ claim before archive.enter(rain, entry) {
 }
 
 claim never uses archive.enter except [game.end_day]
+claim never uses archive.reaches_disk except [game.end_day]
 
 // Looking at the almanac or an old paper changes nothing. Apart from a day's end and the paused
 // day, all that's ever written is a clearing that the player has said yes to.

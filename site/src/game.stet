@@ -31,8 +31,9 @@ pub var round: Round? = none
 pub var review: Review? = none
 pub var ms_since_dusk = 0
 pub var is_new_best = false
-pub var is_lost = false    // The day belongs in the almanac, but the browser wouldn't save it.
-pub var is_repeat = false  // Another tab had the same day, and finished it first.
+pub var is_lost = false     // The day belongs in the almanac, but the browser wouldn't save it.
+pub var is_at_risk = false  // It was saved, but the browser can't write to its disk.
+pub var is_repeat = false   // Another tab had the same day, and finished it first.
 
 // A day gets its id when it's first paused, and has the same one in any tab that picks it up.
 var day_id: Text? = none
@@ -153,9 +154,17 @@ fn end_day(take review: Review) {
   @is_new_best = @is_dealt and not @is_repeat and bests.record(@rain, review.errors.player)
   entry = Entry { seed: @seed, needles: review.round.needles }
   @is_lost = @is_dealt and not @is_repeat and not archive.enter(@rain, entry)
+  @is_at_risk = false
+  if @is_dealt and not @is_repeat and not @is_lost { check_disk(entry) }
   replay.rewind(review)
   @review = review
   @phase = :clearing
+}
+
+action check_disk(entry: Entry) {
+  restart if running
+
+  @is_at_risk = not await archive.reaches_disk(entry)
 }
 
 // The day moves only when a frame is drawn, so no animal goes by unseen.

@@ -82,3 +82,18 @@ await test("a new best beside an earlier day, and then a clearing", async (brows
   await hasDays(tab, []);
   await tab.shows(".clear", []);
 });
+
+await test("a paper says so if the browser can't write to its disk", async (browser) => {
+  const tab = await browser.open();
+  const origin = await tab.run(() => location.origin);
+  await tab.send("Storage.overrideQuotaForOrigin", { origin, quotaSize: 1 });
+  await tab.click("Start the day");
+  await finish(tab, 72);
+  await tab.shows(".lost-notice", ["This browser couldn’t write to its disk, so the day and its best may not last."]);
+
+  await tab.send("Storage.overrideQuotaForOrigin", { origin });
+  await tab.click("Another day");
+  await finish(tab, 72);
+  await sleep(1000);
+  await tab.shows(".lost-notice", []);
+});

@@ -1,6 +1,7 @@
 // The almanac's days, as the browser keeps them. They're saved in the `:unsent` area, which
 // outlasts both a reload on a day's last frame and a killed browser. Earlier versions of the page
 // saved them in `:local`, so days are read and removed there too.
+import browser
 import ../rules/entry { Entry }
 import ../rules/ledger { Ledger, Place, prefix_of, removal_key }
 import ../rules/score { Score }
@@ -44,6 +45,12 @@ pub fn enter(rain: Rain, entry: Entry) -> Bool {
   ledger = ledger_of(rain)
   for place in ledger.dropped() { remove(rain, place.key) }
   true
+}
+
+// The browser copies a save to its disk afterward, and doesn't say if that fails. It does for a
+// file, so this writes the day as one too, which is never read.
+pub fn reaches_disk(entry: Entry) -> Bool {
+  await Storage.set_file("disk-check", File([entry.write()], "day.json"))
 }
 
 pub fn clear(rain: Rain) {

@@ -82,6 +82,11 @@ view Notices() {
       "This browser wouldn’t save the day, so it couldn’t be kept in your almanac."
     </p>
   }
+  if game.is_at_risk {
+    <p class="lost-notice" role="alert">
+      "This browser couldn’t write to its disk, so the day and its best may not last."
+    </p>
+  }
 }
 
 view Figures(review: Review, is_new_best: Bool) {
