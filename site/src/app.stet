@@ -77,8 +77,11 @@ claim before kept.keep(day) {
 // Only a pause keeps a day. It goes only when a day is started, is over or is given up.
 claim never uses kept.keep except [game.pause]
 claim never uses kept.clear except [game.start, kept.forget]
-claim never uses kept.forget except [game.give_up, kept.finish]
+claim never uses kept.forget except [game.give_up]
 claim never uses kept.finish except [game.end_day]
+
+// Unless it's being finished, a kept day goes only after a yes.
+claim before kept.clear() { dialog.confirm returned true }
 
 with Dealer = RandomDealer {}
 

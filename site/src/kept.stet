@@ -42,7 +42,7 @@ pub fn finish(id: Str) {
     area == :unsent and (key == day_key or key.starts_with(finished_prefix))
   }
 
-  forget(id)
+  if day()?.id == id { _ = Storage.set(:unsent, day_key, none) }
   _ = Storage.set(:unsent, "{finished_prefix}{id}", "yes")
 }
 
