@@ -66,3 +66,8 @@ canvas { display: block; width: 100%; height: 100%; }
 
 /* The blur keeps a pause from being used to count the sky at leisure. */
 dialog::backdrop { backdrop-filter: blur(28px) grayscale(1); background: rgb(44 34 72 / 0.6); }
+
+/* On a short screen a question's yes would land on "Start the day", under a second tap. */
+@media (height < 32rem) {
+  dialog.confirm { margin-top: 0.5rem; }
+}

@@ -41,7 +41,7 @@ claim never uses Storage.set except [
   archive.enter,
   archive.clear,
   kept.keep,
-  kept.clear,
+  kept.drop,
   kept.finish,
   archive.reaches_disk,
 ]
@@ -74,14 +74,11 @@ claim before kept.keep(day) {
     and day.needles == today.needles
 }
 
-// Only a pause keeps a day. It goes only when a day is started, is over or is given up.
+// Only a pause keeps a day. It goes only when it's over, or after a yes to dropping that very day.
 claim never uses kept.keep except [game.pause]
-claim never uses kept.clear except [game.start, kept.forget]
-claim never uses kept.forget except [game.give_up]
 claim never uses kept.finish except [game.end_day]
-
-// Unless it's being finished, a kept day goes only after a yes.
-claim before kept.clear() { dialog.confirm returned true }
+claim never uses kept.drop except [game.ask_to_start, game.ask_to_give_up]
+claim before kept.drop(_) { dialog.confirm returned true }
 
 with Dealer = RandomDealer {}
 
@@ -138,6 +135,7 @@ view Page() {
       <Stage/>
     }
     if game.phase == :paused { <Paused/> }
+    <div class="paper light" style.display="contents"><dialog.ConfirmDialog/></div>
     <toasts.ToastList/>
     <tooltips.Tooltips/>
   </div>
@@ -154,7 +152,7 @@ view Paused() {
     <h2>"Rain stopped play"</h2>
     <p>"The animals will wait where they are."</p>
     <footer>
-      <button on.click={game.give_up()}>"Give up this day"</button>
+      <button on.click={game.ask_to_give_up()}>"Give up this day"</button>
       <button class="primary" autofocus on.click={game.resume()}>"Carry on"</button>
     </footer>
   </dialog.Dialog>

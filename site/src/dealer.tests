@@ -8,6 +8,7 @@ test "the dealer is asked for a storm only when no link names one" {
   tab = start_day(address: "/?rain=downpour&storm=1")
   tab.click("Pause")
   tab.click("Give up this day")
+  tab.click("Give it up")
   tab.click("Start the day")
   play_out(tab)
   expect tab.texts(css(".masthead span"))[0] == "Downpour, storm no. 1381063"

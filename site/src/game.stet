@@ -1,5 +1,6 @@
 // The state of the game, from the welcome to the evening's report.
 import router
+import widgets/dialog
 import ./almanac/archive
 import ./bests
 import ./dealer { Dealer }
@@ -14,6 +15,7 @@ import ./rules/round { Round }
 import ./rules/storm { Rain, Seed, Storm }
 import ./rules/units { Percent, Species, ms_per_tick }
 import ./sound
+import ./wording { paused_at }
 
 // After the day ends, the last animals get this long to land.
 const clearing_ms = 2500
@@ -51,16 +53,43 @@ tested claim if @round is some(today) and today.is_over() {
     }
 }
 
+// No day runs while a question is open.
+tested claim if ask_to_start.running or ask_to_give_up.running { @phase != :playing }
+
 pub live invited_seed: Seed? = if @invitation?.rain == @rain { @invitation?.seed } else { none }
 
 pub fn choose(rain: Rain) { @rain = rain }
 
-pub fn start() {
+// `going` is the kept day that a yes would drop, if there is one.
+fn is_sure(question: Str, going: read PausedDay?, accept: Str) -> Bool {
+  needle.let_go()  // A key that's let go while the question is open is never reported.
+  name = if going is some(day) { "{paused_at(day)}," } else { "This day" }
+  await dialog.confirm(
+    question,
+    detail: "{name} will be gone for good.",
+    accept: accept,
+    decline: "Keep it",
+    is_destructive: true,
+  )
+}
+
+pub action ask_to_start() {
+  skip if running
+
+  if kept.day() is some(day) {
+    if not await is_sure("Start a new day?", day, "Start anyway") { return }
+
+    kept.drop(day)
+  }
+
+  start()
+}
+
+fn start() {
   @is_dealt = @invited_seed is none
   @seed = @invited_seed else Dealer.deal()
   if not @is_dealt { @invitation = none }
   @day_id = none
-  kept.clear()
   begin(Round(Storm(@rain, @seed)), 50.0)
   Window.focus("needle")
 }
@@ -114,8 +143,14 @@ pub fn resume() {
   @is_focus_lost = false
 }
 
-pub fn give_up() {
-  if @day_id is some(id) { kept.forget(id) }
+// Another tab may have paused a different day since, and that one stays.
+pub action ask_to_give_up() {
+  skip if running
+
+  found = kept.day()
+  going = if found?.id == @day_id { found } else { none }
+  if not await is_sure("Give up this day?", going, "Give it up") { return }
+  if going is some(day) { kept.drop(day) }
   leave()
 }
 

@@ -98,6 +98,7 @@ test "a day that's given up leaves nothing behind" {
   wait(3s)
   tab.click("Pause")
   tab.click("Give up this day")
+  tab.click("Give it up")
   tab.click("Start the day")
   expect clock(tab) == "8:00 am"
   expect tab.texts(css(".tally, .reading")) == ["0 dogs", "50% cats", "0 cats"]

@@ -23,15 +23,12 @@ pub fn keep(paused: PausedDay) {
   if not is_finished(paused.id) { _ = Storage.set(:unsent, day_key, paused.write()) }
 }
 
-pub fn clear() {
+// Another tab may have paused a day since this one was read, and then that one stays.
+pub fn drop(named: PausedDay) {
   claim before Storage.set(area, key, text) { area == :unsent and key == day_key and text is none }
+  claim before Storage.set(_, _, _) { last day() returned found and found == some(named) }
 
-  _ = Storage.set(:unsent, day_key, none)
-}
-
-// Another tab may have paused a different day since, and that one stays.
-pub fn forget(id: Str) {
-  if day()?.id == id { clear() }
+  if day() == named { _ = Storage.set(:unsent, day_key, none) }
 }
 
 // A tab may pick up a day that another still has, and the other may sleep through all that follows.

@@ -112,17 +112,19 @@ test "the offer outlasts choosing a rain and clearing an almanac, but not giving
   expect offers(tab) == ["Downpour, paused at 8:30 am"] and chosen_rain(tab) == ["Drizzle"]
   tab.click("Pick up your day")
   tab.click("Give up this day")
+  tab.click("Give it up")
   expect offers(tab).is_empty() and chosen_rain(tab) == ["Downpour"]
   tab.reload()
   expect offers(tab).is_empty() and chosen_rain(tab) == ["Downpour"]
 }
 
-test "starting another day drops the kept one at once" {
+test "starting another day drops the kept one as soon as the player says yes" {
   set_time_limit(120s)
   tab = pause_after(3s)
   tab.reload()
   tab.click("Drizzle")
   tab.click("Start the day")
+  tab.click("Start anyway")
   expect tab.stored(:unsent, day_key) is none
   wait(12s)
   tab.click("Pause")
@@ -155,6 +157,7 @@ test "if the browser won't save, a pause looks the same, and the day carries on 
   tab = pause_after(26s)
   screen = tab.screen()
   tab.click("Give up this day")
+  tab.click("Give it up")
   expect offers(tab).is_empty()
   tab.close()
 
@@ -243,7 +246,10 @@ test "it counts once if both tabs play it at the same time" {
 test "finishing or giving up a day leaves the one that another tab has paused since" {
   set_time_limit(240s)
   first = pause_after(66s)
-  second = pause_after(1s)
+  second = start_day()
+  second.click("Start anyway")
+  wait(1s)
+  second.click("Pause")
   second.close()
   is_finishing = each(true, false)
   if is_finishing {
@@ -251,6 +257,8 @@ test "finishing or giving up a day leaves the one that another tab has paused si
     first.click("Change the rain")
   } else {
     first.click("Give up this day")
+    expect asks_about(first, "This day will be gone for good.")
+    first.click("Give it up")
   }
 
   expect offers(first) == ["Downpour, paused at 8:10 am"]
@@ -429,4 +437,20 @@ test "no key runs the day under the question, or is left held by it" {
   wait(1s)
   carry_on(tab, 1s)
   expect tab.texts(css(".reading, .clock")) == ["52% cats", "8:10 am"]
+}
+
+test "the yes never appears under the button that asked for it" {
+  set_time_limit(180s)
+  tab = pause_after(1s)
+  for (button, yes) in [("Give up this day", "Give it up"), ("Start the day", "Start anyway")] {
+    for (width, height) in [(320, 454), (375, 553), (390, 844), (667, 375), (1280, 800)] {
+      tab.resize(width, height)
+      pressed = tab.bounding_box(button)
+      tab.click(button)
+      expect not pressed.overlaps(tab.bounding_box(yes))
+      tab.click("Keep it")
+    }
+
+    tab.reload()
+  }
 }

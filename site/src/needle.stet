@@ -41,6 +41,11 @@ pub fn release(event: KeyEvent) {
   if event.key == "ArrowRight" { @is_right_held = false }
 }
 
+pub fn let_go() {
+  @is_left_held = false
+  @is_right_held = false
+}
+
 fn push(points: F64) {
   if @is_left_held == @is_right_held { return }
   move_to(if @is_right_held { @position + points } else { @position - points })
@@ -61,7 +66,6 @@ task glide {
 task release_keys {
   loop {
     await Window.wait_for(["blur", "visibilitychange"])
-    @is_left_held = false
-    @is_right_held = false
+    let_go()
   }
 }

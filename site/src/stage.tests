@@ -70,7 +70,9 @@ test "they're seen on a wide, sharp screen with reduced motion, after a day was 
   tab = open_small("/")
   tab.set_reduced_motion(true)
   tab.visit("/?rain=cloudburst&storm=2")
-  for button in ["Drizzle", "Start the day", "Pause", "Give up this day", "Cloudburst"] {
+  for button in [
+    "Drizzle", "Start the day", "Pause", "Give up this day", "Give it up", "Cloudburst",
+  ] {
     tab.click(button)
     wait(200ms)
   }

@@ -5,7 +5,7 @@ import ./bests { best_in }
 import ./game
 import ./kept
 import ./rules/storm { Rain }
-import ./wording { link_notice, tenths, time_of_day }
+import ./wording { link_notice, paused_at, tenths }
 
 table outlook(rain: Rain) -> Str {
   :drizzle    => "Long spells, and big changes."
@@ -37,7 +37,7 @@ pub view Welcome() {
     }
     <div class="row">
       <Offer/>
-      <button class="primary" autofocus on.click={game.start()}>"Start the day"</button>
+      <button class="primary" autofocus on.click={game.ask_to_start()}>"Start the day"</button>
       <button id="open-almanac" on.click={almanac.open()}>"Almanac"</button>
     </div>
     <small class="muted">"Move the mouse, drag, or hold ← →. A day takes 72 seconds."</small>
@@ -62,7 +62,7 @@ view Offer() {
       on.click={pick_up()}
     >
       "Pick up your day "
-      <small id="offered">"{day.rain.label}, paused at {time_of_day(day.needles.size)}"</small>
+      <small id="offered">{paused_at(day)}</small>
     </button>
   }
 }

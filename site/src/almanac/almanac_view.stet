@@ -1,7 +1,6 @@
 // The almanac's page.
 import icons { Icon }
 import storage
-import widgets/dialog
 import widgets/tabs
 import ../report/masthead { Masthead }
 import ../report/report { Report }
@@ -65,6 +64,5 @@ view Pages() {
         <button class="clear" on.click={almanac.ask_to_clear()}>"Clear this almanac"</button>
       }
     </tabs.Panel>
-    <dialog.ConfirmDialog/>
   </main>
 }

@@ -30,6 +30,7 @@ test "a day from a link isn't entered, and nor is one that's given up" {
   wait(10s)
   tab.click("Pause")
   tab.click("Give up this day")
+  tab.click("Give it up")
   expect saved_keys(tab).is_empty()
 }
 

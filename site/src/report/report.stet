@@ -45,7 +45,7 @@ pub view Report(review: Review, rain: Rain, seed: Seed, edition: Edition) {
       </hgroup>
       <div class="row">
         if edition == :tonight {
-          <button class="primary" on.click={game.start()}>"Another day"</button>
+          <button class="primary" on.click={game.ask_to_start()}>"Another day"</button>
           <button class="ghost" on.click={game.leave()}>"Change the rain"</button>
           <button id="open-almanac" class="ghost" on.click={almanac.open()}>"Almanac"</button>
         } else {
