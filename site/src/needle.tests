@@ -1,5 +1,6 @@
 import math { pi }
 import test_tabs { BrowserTab, TestColor, css, open_tab, wait }
+import ./helpers { start_day }
 
 with test_tabs
 
@@ -59,4 +60,35 @@ test "the dial points where the slider is set" {
   crimson = TestColor { r: 200, g: 30, b: 74, a: 255 }
   expect tab.color_at(css("canvas"), pivot_x + reach, pivot_y - reach) == crimson
   expect tab.color_at(css("canvas"), pivot_x - reach, pivot_y - reach) != crimson
+}
+
+// How far across the window a finger is when it means this share.
+fn x_of(tab: BrowserTab, percent: Int) -> F64 {
+  tab.bounding_box(css("canvas")).width * (0.14 + 0.0072 * F64(percent))
+}
+
+test "a second finger leaves the needle alone until the first is lifted" {
+  set_time_limit(120s)
+  tab = start_day()
+  window = css("canvas")
+  tab.finger_down(window, x_of(tab, 74), 200.0)
+  always(
+    () => reading(tab) == "74% cats",
+    () => {
+      tab.finger_down(window, 2.0, 100.0, finger: 2)
+      tab.finger_move(window, 30.0, 120.0, finger: 2)
+      tab.finger_up(finger: 2)
+      tab.finger_down(window, 2.0, 100.0, finger: 2)
+      tab.finger_up()
+    },
+  )
+
+  tab.finger_move(window, x_of(tab, 20), 100.0, finger: 2)
+  expect reading(tab) == "20% cats"
+
+  tab.press("p")
+  tab.finger_up(finger: 2)
+  tab.click("Carry on")
+  tab.finger_down(window, x_of(tab, 60), 200.0, finger: 3)
+  expect reading(tab) == "60% cats"
 }
