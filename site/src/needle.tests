@@ -1,4 +1,5 @@
 import math { pi }
+import random
 import test_tabs { BrowserTab, TestColor, css, open_tab, wait }
 import ./helpers { start_day }
 
@@ -90,5 +91,54 @@ test "a second finger leaves the needle alone until the first is lifted" {
   tab.finger_up(finger: 2)
   tab.click("Carry on")
   tab.finger_down(window, x_of(tab, 60), 200.0, finger: 3)
+  expect reading(tab) == "60% cats"
+}
+
+data Finger { number: Int, is_on_slider: Bool }
+
+test "however three fingers come and go, only the earliest moves the needle from the window" {
+  set_time_limit(240s)
+  tab = start_day()
+  var rng = random.new(each(1, 2, 3))
+  var down = List<Finger>()
+  for step in 0..40 {
+    (number, share, before) = (1 + rng.below(3), rng.below(101), reading(tab))
+    at = down.find_where(finger => finger.number == number)
+    if at is some(i) and rng.below(3) == 0 {
+      tab.finger_up(finger: number)
+      _ = down.remove(i)
+      expect (step, reading(tab)) == (step, before)
+      continue
+    }
+
+    finger = if at is some(i) {
+      copy down[i]
+    } else {
+      Finger { number, is_on_slider: rng.below(3) == 0 }
+    }
+
+    target = css(if finger.is_on_slider { "#needle" } else { "canvas" })
+    x = if finger.is_on_slider { 20.0 + 2.0 * F64(share) } else { x_of(tab, share) }
+    y = if finger.is_on_slider { 14.0 } else { 50.0 + F64(step) }
+    if at is none {
+      tab.finger_down(target, x, y, finger: number)
+      down.push(finger)
+    } else {
+      tab.finger_move(target, x, y, finger: number)
+    }
+
+    if finger.is_on_slider { continue }
+    expect (step, reading(tab)) == (step, if down[0] == finger { "{share}% cats" } else { before })
+  }
+}
+
+test "a finger that's lifted over the paper has no hold on the next day" {
+  set_time_limit(180s)
+  tab = start_day()
+  tab.finger_down(css(each("canvas", "#needle")), 100.0, 14.0)
+  wait(75s)
+  tab.finger_up()
+  tab.click("Another day")
+  tab.finger_down(css("canvas"), x_of(tab, 60), 200.0, finger: 2)
   expect reading(tab) == "60% cats"
 }
