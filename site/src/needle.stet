@@ -1,4 +1,5 @@
 // The player's needle, and the ways to move it.
+import browser
 import ./game
 import ./rules/units { Percent }
 
@@ -13,6 +14,9 @@ pub var position = 50.0
 var is_left_held = false
 var is_right_held = false
 
+// The fingers that are on the window or the slider, earliest first.
+var fingers = List<Int>()
+
 pub live percent: Percent = @position.round().to_int_clamped(0, 100)
 
 // A key or a drag can still be held during a pause, when the player can't see the needle.
@@ -20,7 +24,15 @@ pub fn move_to(percent: F64) {
   if game.phase != :paused { @position = percent.clamp(0.0, 100.0) }
 }
 
+pub fn note_finger(pointer: PointerEvent) {
+  if pointer.touch and not @fingers.has(pointer.id) { @fingers.push(pointer.id) }
+}
+
+fn lift_finger(id: Int) { @fingers.retain(finger => finger != id) }
+
 pub fn follow(pointer: PointerEvent) {
+  note_finger(pointer)
+  if pointer.touch and @fingers.first() != pointer.id { return }
   move_to((pointer.x / pointer.width - side_margin) / (1.0 - 2.0 * side_margin) * 100.0)
 }
 
@@ -62,10 +74,14 @@ task glide {
   }
 }
 
-// A key that's let go in another window is never reported.
-task release_keys {
+// A finger may be lifted over a pause or the paper, so the whole page listens for that. A key or a
+// finger that's let go in another window is never reported.
+task release_holds {
+  window.on_pointerup(pointer => lift_finger(pointer.pointer_id), capture: true)
+  window.on_pointercancel(pointer => lift_finger(pointer.pointer_id), capture: true)
   loop {
     await Window.wait_for(["blur", "visibilitychange"])
     let_go()
+    @fingers.clear()
   }
 }

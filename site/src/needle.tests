@@ -142,3 +142,13 @@ test "a finger that's lifted over the paper has no hold on the next day" {
   tab.finger_down(css("canvas"), x_of(tab, 60), 200.0, finger: 2)
   expect reading(tab) == "60% cats"
 }
+
+test "a finger that strays up from the slider still hands over when it's lifted" {
+  tab = start_day()
+  tab.finger_down(css("#needle"), 100.0, 14.0)
+  tab.finger_move(css("#needle"), 100.0, -60.0)
+  tab.finger_down(css("canvas"), 2.0, 100.0, finger: 2)
+  tab.finger_up()
+  tab.finger_move(css("canvas"), x_of(tab, 20), 100.0, finger: 2)
+  expect reading(tab) == "20% cats"
+}

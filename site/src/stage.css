@@ -55,6 +55,7 @@ canvas { cursor: ew-resize; touch-action: none; }
   grid-column: 1 / -1;
   width: 100%;
   height: 1.75rem;
+  touch-action: none;  /* If one finger began a scroll, the page would hear no more from any. */
   appearance: none;
   background: linear-gradient(90deg, var(--dog), #e3dccb, var(--cat)) center / 100% 6px no-repeat;
 }

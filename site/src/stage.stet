@@ -78,6 +78,7 @@ view NeedleSlider() {
       max="100"
       aria-label="Your forecast, in percent cats"
       value={needle.percent}
+      on.pointerdown={needle.note_finger(event)}
       on.input={needle.move_to(F64(value))}
     />
     <p class="reading"><strong>"{needle.percent}%"</strong> " cats"</p>
