@@ -1,5 +1,5 @@
 import test_tabs { css, wait }
-import ../helpers { finish_known_day }
+import ../helpers { finish_day, finish_known_day }
 
 with test_tabs
 
@@ -39,4 +39,18 @@ test "another day is a new storm, with a clean slate" {
   number = tab.texts(css(".masthead span"))[0].strip_prefix("Downpour, storm no. ")?.to_int()
   expect number is some(seed) and seed >= 1_000_000
   expect tab.texts(css("hgroup strong")) == ["Damp seaweed."]
+}
+
+test "Share's message is gone when another day starts, and the slider takes a tap" {
+  set_time_limit(180s)
+  tab = finish_day("/")
+  tab.resize(375, 667)
+  tab.click("Share")
+  expect tab.count(css(".toast")) == 1
+  tab.click("Another day")
+  always(() => tab.count(css(".toast")) == 0, () => wait(1s))
+  expect tab.is_focused(css("#needle"))
+  tab.finger_down(css("#needle"), 1.0, 14.0)
+  tab.finger_up()
+  expect tab.texts(css(".reading")) == ["0% cats"]
 }
