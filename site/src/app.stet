@@ -1,4 +1,5 @@
 import icons { Icon }
+import notices
 import widgets/dialog
 import widgets/shortcuts
 import widgets/toasts
@@ -98,6 +99,17 @@ fn press(event: KeyEvent) {
   match shortcut {
     :pause => if game.phase == :paused { game.resume() } else { game.pause() }
     :sound => sound.toggle()
+  }
+}
+
+// A message would cover a day's controls. A toast can only be closed by its button.
+task close_messages {
+  run while game.phase is :playing | :paused
+
+  report.copy_link.stop()
+  for notice in notices.all { notice.choose(:dismiss) }
+  for index in reverse 0..Window.find(".toast button", "").size {
+    Window.click_match(".toast button", index)
   }
 }
 

@@ -16,7 +16,7 @@ import ./replay_view { Replay }
 
 pub type Edition = tonight | old_day(number: Int)
 
-action copy_link(rain: Rain, seed: Seed) {
+pub action copy_link(rain: Rain, seed: Seed) {
   skip if running
 
   query = Invitation { rain, seed }.query()
