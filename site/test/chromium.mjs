@@ -56,9 +56,10 @@ function takeOverFrames() {
 export async function eventually(what, read, expected, ms = 20_000) {
   const deadline = Date.now() + ms;
   for (;;) {
+    const isLate = Date.now() >= deadline;
     const found = await read();
     if (isDeepStrictEqual(found, expected)) return;
-    if (Date.now() > deadline) {
+    if (isLate) {
       throw new Error(`${what}: expected ${JSON.stringify(expected)}, found ${JSON.stringify(found)}`);
     }
     await sleep(50);

@@ -66,3 +66,11 @@ await test("the almanac, and then an old paper in a hidden tab", async (browser)
   await tab.shows(".edition", ["Day 1, from your almanac"]);
   await outlastsReset(browser, tab, { isHidden: true });
 }, flags);
+
+for (const buttons of [[], ["Start the day"], ["Start the day", "Pause"]]) {
+  await test(`the window, after pressing ${buttons.at(-1) ?? "nothing"}`, async (browser) => {
+    const tab = await browser.open();
+    for (const button of buttons) await tab.click(button);
+    await outlastsReset(browser, tab);
+  }, flags);
+}
