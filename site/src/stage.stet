@@ -3,7 +3,7 @@ import browser
 import ./drawing/colors { player_color }
 import ./drawing/dial { Needle }
 import ./drawing/scene { draw_scene }
-import ./drawing/pen { Pen }
+import ./drawing/pen as drawing { Pen }
 import ./game
 import ./needle
 import ./rules/round { day_ms }
@@ -21,17 +21,18 @@ live sample_storm = Storm(game.rain, 7)
 fn paint(canvas: HTMLCanvasElement) {
   pen = canvas.get_context("2d") else return
   is_still = Window.matches_media("(prefers-reduced-motion: reduce)")
-  var was_paused = false
+  var paused_wipes: Int? = none
   loop {
     now = await Window.next_frame()
 
-    // A pause is painted once, since a day that has just been picked up isn't on the canvas yet.
+    // A pause is painted once, since a day that has just been picked up isn't on the canvas yet,
+    // and again if the canvas is wiped.
     is_paused = game.phase == :paused
-    if not (is_paused and was_paused) {
+    if not (is_paused and paused_wipes == drawing.wipes) {
       draw(pen, if is_still { 0.0 } else { now })
     }
 
-    was_paused = is_paused
+    paused_wipes = if is_paused { drawing.wipes } else { none }
   }
 }
 

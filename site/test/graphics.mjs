@@ -26,7 +26,9 @@ async function outlastsReset(browser, tab, { isHidden = false } = {}) {
   const before = await pictures(tab);
   await tab.run(() => {
     window.restored = 0;
-    for (const canvas of document.querySelectorAll("canvas")) canvas.oncontextrestored = () => restored++;
+    for (const canvas of document.querySelectorAll("canvas")) {
+      canvas.addEventListener("contextrestored", () => restored++, { once: true });
+    }
   });
 
   if (isHidden) await browser.open();

@@ -4,6 +4,12 @@ import math { tau }
 
 pub type Pen = CanvasRenderingContext2D
 
+// After the browser resets its graphics, it gives each canvas back blank. This counts those times,
+// so that whatever isn't painted at every frame can be painted again.
+pub var wipes = 0
+
+task count_wipes { document.on_contextrestored(_ => @wipes += 1, capture: true) }
+
 // Gives a canvas one pixel for each of the screen's, clears it, and sets its pen to draw in CSS
 // pixels. Returns its width and height in those.
 pub fn fit(pen: Pen) -> (F64, F64) {
@@ -25,12 +31,14 @@ pub fn fit(pen: Pen) -> (F64, F64) {
   (width, height)
 }
 
-// Draws a canvas at once, and again whenever its size or the moment that it shows has changed.
+// Draws a canvas at once, and again whenever its size or the moment that it shows has changed, or
+// it has been wiped.
 pub fn keep_drawn(canvas: HTMLCanvasElement, moment: fn() -> F64, draw: fn(Pen)) {
   pen = canvas.get_context("2d") else return
-  var drawn: (Int, Int, F64, F64)? = none
+  var drawn: (Int, Int, F64, F64, Int)? = none
   loop {
-    wanted = (canvas.client_width, canvas.client_height, window.device_pixel_ratio, moment())
+    wanted =
+      (canvas.client_width, canvas.client_height, window.device_pixel_ratio, moment(), @wipes)
     if drawn != wanted { draw(pen) }
     drawn = wanted
     _ = await Window.next_frame()
