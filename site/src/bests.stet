@@ -12,6 +12,8 @@ Bests is Json
 live saved = storage.slot("bests", Bests {}, area: :unsent)
 live saved_earlier = storage.slot("bests", Bests {})
 
+pub live has_failed = @saved.has_failed
+
 pub fn best_in(rain: Rain) -> Size? {
   [@saved.value, @saved_earlier.value].filter_map(bests => bests.errors.get(rain.name)).min()
 }

@@ -1,5 +1,6 @@
 import test_tabs { BrowserTab, TabStorageArea, css, wait }
-import ./helpers { finish_day, open_small, start_day }
+import ./dealer { Dealer }
+import ./helpers { StackedDeck, finish_day, open_small, start_day }
 
 with test_tabs
 
@@ -115,4 +116,19 @@ test "a link that was set aside still doesn't count, or repeat the last day's ne
   play(tab, "Start the day")
   expect tab.is_visible(notice) and not tab.is_visible("New best")
   expect tab.stored(:unsent, "bests") == before
+}
+
+const best_not_kept = "This browser wouldn’t save your best."
+
+// Once a save has failed, the bests aren't saved over another tab's, though the day itself is.
+test "a paper says so if the day was saved but its best wasn't"
+    with Dealer = StackedDeck { seeds: [1381063, 1681444] } {
+  set_time_limit(240s)
+  tab = open_small("/")
+  tab.set_storage_full(true)
+  play(tab, "Start the day")
+  tab.set_storage_full(false)
+  tab.store(:unsent, "bests", `{"errors":{"drizzle":900}}`)
+  play(tab, "Another day")
+  expect error_shown(tab) == "22.4 points" and tab.texts(css(".lost-notice")) == [best_not_kept]
 }

@@ -3,6 +3,7 @@ import browser
 import icons { Icon }
 import widgets/toasts
 import ../almanac/almanac
+import ../bests
 import ../game
 import ../invitation { Invitation }
 import ../rules/review { Review }
@@ -81,8 +82,9 @@ view Notices() {
     <p class="lost-notice" role="alert">
       "This browser wouldn’t save the day, so it couldn’t be kept in your almanac."
     </p>
-  }
-  if game.is_at_risk {
+  } else if game.is_dealt and not game.is_repeat and bests.has_failed {
+    <p class="lost-notice" role="alert">"This browser wouldn’t save your best."</p>
+  } else if game.is_at_risk {
     <p class="lost-notice" role="alert">
       "This browser couldn’t write to its disk, so the day and its best may not last."
     </p>
