@@ -75,7 +75,7 @@ claim before kept.keep(day) {
     and day.needles == today.needles
 }
 
-// Only a pause keeps a day. It goes only when it's over, or after a yes to dropping that very day.
+// Only a pause keeps a day. It goes only when it's over, or after a yes.
 claim never uses kept.keep except [game.pause]
 claim never uses kept.finish except [game.end_day]
 claim never uses kept.drop except [game.ask_to_start, game.ask_to_give_up]
