@@ -1,34 +1,27 @@
 import test_tabs { BrowserTab, TabStorageArea, css, wait }
 import ./dealer { Dealer }
-import ./helpers { StackedDeck, finish_day, open_small, start_day }
+import ./helpers { StackedDeck, errors, finish_day, link_notice, open_small, play_out, start_day }
 
-with test_tabs
+// Left at 50% in a downpour, the needle is 26.2 points out in the first storm, and 22.4 in the
+// other.
+with test_tabs, Dealer = StackedDeck { seeds: [1381063, 1681444] }
 
 // Left at 50%, the needle is 16.6 points out in this storm.
 const link = "/?rain=cloudburst&storm=1206139"
-const notice = "A storm from a link doesn’t count toward your best."
 
-// A test's random numbers are the same on every run, so the tab that's opened after this is always
-// dealt storm 1381063. Left at 50% in a downpour, the needle is then 26.2 points out.
-fn save_earlier(text: Str?, area: TabStorageArea = :unsent) {
+// Leaves this text as the bests, for the next tab to find when it opens.
+fn save_bests(text: Str, area: TabStorageArea = :unsent) {
   earlier = open_small("/")
   earlier.store(area, "bests", text)
   earlier.close()
 }
 
-fn play(tab: BrowserTab, button: Str) {
-  tab.click(button)
-  wait(75s)
-}
-
-fn error_shown(tab: BrowserTab) -> Text { tab.texts(css(".figures .player"))[0] }
-
 test "a better day replaces the best for its own rain, and a worse one doesn't" {
   set_time_limit(180s)
   (before, after, is_better) = each((263, "26.2", true), (120, "12.0", false))
-  save_earlier("\{\"errors\":\{\"downpour\":{before}}}", area: each(TabStorageArea.unsent, :local))
+  save_bests("\{\"errors\":\{\"downpour\":{before}}}", area: each(TabStorageArea.unsent, :local))
   tab = finish_day("/")
-  expect error_shown(tab) == "26.2 points"
+  expect errors(tab)[0] == "26.2 points"
   expect tab.is_visible("New best") == is_better
   tab.visit("/")
   expect tab.texts(css(".best")) == ["Your best: {after} points out"]
@@ -38,7 +31,7 @@ test "a better day replaces the best for its own rain, and a worse one doesn't" 
 
 test "the first day is kept, even over something that can't be read" {
   set_time_limit(180s)
-  save_earlier("raining")
+  save_bests("raining")
   tab = finish_day("/")
   expect not tab.is_visible("New best")
   tab.reload()
@@ -47,11 +40,12 @@ test "the first day is kept, even over something that can't be read" {
 
 test "a day of drizzle is kept as the best in drizzle, and leaves the downpour's alone" {
   set_time_limit(180s)
-  save_earlier(`{"errors":{"downpour":900}}`)
+  save_bests(`{"errors":{"downpour":900}}`)
   tab = open_small("/")
   tab.click("Drizzle")
-  play(tab, "Start the day")
-  error = error_shown(tab)
+  tab.click("Start the day")
+  play_out(tab)
+  error = errors(tab)[0]
   tab.click("Change the rain")
   expect tab.texts(css(".best")) == ["Your best: {error} out"]
   tab.click("Downpour")
@@ -60,7 +54,6 @@ test "a day of drizzle is kept as the best in drizzle, and leaves the downpour's
 
 test "a day is kept as soon as it's over, while the sky is still clearing" {
   set_time_limit(180s)
-  save_earlier(none)
   tab = start_day()
   wait(72s)
   expect tab.texts(css(".time-left")) == ["0 s left"]
@@ -71,10 +64,10 @@ test "a day is kept as soon as it's over, while the sky is still clearing" {
 test "a storm from a link doesn't lower a best, or create one" {
   set_time_limit(180s)
   has_best = each(true, false)
-  if has_best { save_earlier(`{"errors":{"cloudburst":200}}`) }
+  if has_best { save_bests(`{"errors":{"cloudburst":200}}`) }
   tab = finish_day(link)
-  expect error_shown(tab) == "16.6 points"
-  expect tab.is_visible(notice) and not tab.is_visible("New best")
+  expect errors(tab)[0] == "16.6 points"
+  expect tab.is_visible(link_notice) and not tab.is_visible("New best")
   tab.reload()
   expect tab.texts(css(".best")) == if has_best { ["Your best: 20.0 points out"] } else { [] }
 }
@@ -82,9 +75,10 @@ test "a storm from a link doesn't lower a best, or create one" {
 test "another day after a link's is dealt, and counts" {
   set_time_limit(240s)
   tab = finish_day(link)
-  play(tab, "Another day")
-  error = error_shown(tab)
-  expect error != "16.6 points" and not tab.is_visible(notice)
+  tab.click("Another day")
+  play_out(tab)
+  error = errors(tab)[0]
+  expect error != "16.6 points" and not tab.is_visible(link_notice)
   tab.click("Change the rain")
   expect tab.texts(css(".best")) == ["Your best: {error} out"]
 }
@@ -92,43 +86,47 @@ test "another day after a link's is dealt, and counts" {
 test "so does a day of other rain than the link's, and only the link's welcome has the notice" {
   set_time_limit(180s)
   tab = open_small(link)
-  expect tab.is_visible(notice)
+  expect tab.is_visible(link_notice)
   tab.click("Drizzle")
-  expect not tab.is_visible(notice)
-  play(tab, "Start the day")
-  error = error_shown(tab)
-  expect not tab.is_visible(notice)
+  expect not tab.is_visible(link_notice)
+  tab.click("Start the day")
+  play_out(tab)
+  error = errors(tab)[0]
+  expect not tab.is_visible(link_notice)
   tab.click("Change the rain")
   expect tab.texts(css(".best")) == ["Your best: {error} out"]
 }
 
 test "a link that was set aside still doesn't count, or repeat the last day's new best" {
   set_time_limit(240s)
-  save_earlier(`{"errors":{"drizzle":900}}`)
+  save_bests(`{"errors":{"drizzle":900}}`)
   tab = open_small(link)
   tab.click("Drizzle")
-  play(tab, "Start the day")
+  tab.click("Start the day")
+  play_out(tab)
   expect tab.is_visible("New best")
   before = tab.stored(:unsent, "bests")
 
   tab.click("Change the rain")
   tab.click("Cloudburst")
-  play(tab, "Start the day")
-  expect tab.is_visible(notice) and not tab.is_visible("New best")
+  tab.click("Start the day")
+  play_out(tab)
+  expect tab.is_visible(link_notice) and not tab.is_visible("New best")
   expect tab.stored(:unsent, "bests") == before
 }
 
 const best_not_kept = "This browser wouldn’t save your best."
 
 // Once a save has failed, the bests aren't saved over another tab's, though the day itself is.
-test "a paper says so if the day was saved but its best wasn't"
-    with Dealer = StackedDeck { seeds: [1381063, 1681444] } {
+test "a paper says so if the day was saved but its best wasn't" {
   set_time_limit(240s)
   tab = open_small("/")
   tab.set_storage_full(true)
-  play(tab, "Start the day")
+  tab.click("Start the day")
+  play_out(tab)
   tab.set_storage_full(false)
   tab.store(:unsent, "bests", `{"errors":{"drizzle":900}}`)
-  play(tab, "Another day")
-  expect error_shown(tab) == "22.4 points" and tab.texts(css(".lost-notice")) == [best_not_kept]
+  tab.click("Another day")
+  play_out(tab)
+  expect errors(tab)[0] == "22.4 points" and tab.texts(css(".lost-notice")) == [best_not_kept]
 }

@@ -1,5 +1,5 @@
 import test_tabs { css }
-import ./helpers { StackedDeck, play_out, start_day }
+import ./helpers { StackedDeck, give_up, play_out, start_day }
 
 with test_tabs, Dealer = StackedDeck { seeds: [1381063] }
 
@@ -7,8 +7,7 @@ test "the dealer is asked for a storm only when no link names one" {
   set_time_limit(180s)
   tab = start_day(address: "/?rain=downpour&storm=1")
   tab.click("Pause")
-  tab.click("Give up this day")
-  tab.click("Give it up")
+  give_up(tab)
   tab.click("Start the day")
   play_out(tab)
   expect tab.texts(css(".masthead span"))[0] == "Downpour, storm no. 1381063"

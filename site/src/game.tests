@@ -1,5 +1,5 @@
 import test_tabs { BrowserTab, css, role, wait }
-import ./helpers { start_day }
+import ./helpers { give_up, start_day }
 
 with test_tabs
 
@@ -97,8 +97,7 @@ test "a day that's given up leaves nothing behind" {
   tab.press("left")
   wait(3s)
   tab.click("Pause")
-  tab.click("Give up this day")
-  tab.click("Give it up")
+  give_up(tab)
   tab.click("Start the day")
   expect clock(tab) == "8:00 am"
   expect tab.texts(css(".tally, .reading")) == ["0 dogs", "50% cats", "0 cats"]

@@ -1,8 +1,15 @@
-// Steps that the page tests share.
-import test_tabs { BoundingBox, BrowserTab, open_blank_tab, wait }
+// The steps, readings and sentences that the page tests share.
+import test_tabs { BoundingBox, BrowserTab, css, open_blank_tab, wait }
 import ./dealer { Dealer }
+import ./rules/helpers as rule_helpers { known_moves }
 import ./rules/storm { Seed }
 import ./rules/units { Species }
+
+// These are the tests' own copies, so that a slip in the page's wording is noticed.
+pub const link_notice = "A storm from a link doesn’t count toward your best."
+
+pub const lost_day_notice =
+  "This browser wouldn’t save the day, so it couldn’t be kept in your almanac."
 
 // Deals these storms, in order.
 pub shared data StackedDeck { seeds: List<Seed> }
@@ -45,20 +52,29 @@ pub fn play_out(tab: BrowserTab, moves: [(Int, Int)] = []) {
   wait(75s - 100ms * now)
 }
 
-// Plays one known day through to its report. The true mix is 75% from tick 0, then 15% from 112,
-// 80% from 300, 20% from 442, 90% from 533 and 25% from 616. The player chases three dogs at tick
-// 96, is late for the first change, sleeps through the second, and follows the last two.
-//
 // The figures that the tests expect of this day were worked out apart from the page's code.
 pub fn finish_known_day() -> BrowserTab {
-  moves = [(0, 75), (96, 45), (104, 75), (160, 15), (536, 90), (630, 25)]
-  finish_day("/?rain=downpour&storm=1", moves: moves)
+  finish_day("/?rain=downpour&storm=1", moves: known_moves)
 }
 
 // Plays a day of drizzle in which four dogs fall at tick 246, just before a more surprising run of
 // cats. The mix holds at 50%, but the player swings to 20% and stays there.
 pub fn finish_day_chasing_dogs() -> BrowserTab {
   finish_day("/?rain=drizzle&storm=1596369", moves: [(260, 20)])
+}
+
+// Gives up a day that's paused, and says yes to the question.
+pub fn give_up(tab: BrowserTab) {
+  tab.click("Give up this day")
+  tab.click("Give it up")
+}
+
+// The rain that's chosen on the welcome.
+pub fn chosen_rain(tab: BrowserTab) -> List<Text> { tab.texts(css(".welcome [aria-pressed=true]")) }
+
+// A paper's two errors: the player's, and then the forecaster's.
+pub fn errors(tab: BrowserTab) -> List<Text> {
+  tab.texts(css(".figures dt + .player, .figures dt + .forecaster"))
 }
 
 // Looks for a coat around where a tick's animal should be, this many ticks into its fall. It tries

@@ -1,9 +1,8 @@
 import test_tabs { css, wait }
-import ./helpers { open_small }
+import ./helpers { link_notice, open_small }
 import ./rules/storm { Storm }
 
-const greeting =
-  "You’ve been sent storm no. 42. A storm from a link doesn’t count toward your best."
+const greeting = "You’ve been sent storm no. 42. {link_notice}"
 
 test "a link that's cut short or mistyped is ignored" {
   expect Invitation.read("drizzle", "42") == Invitation { rain: :drizzle, seed: 42 }

@@ -1,9 +1,10 @@
 import test_tabs { BrowserTab, css, wait }
 import ./almanac/helpers as almanac_helpers { everything_saved, rows, save_idle_day, saved_keys }
 import ./dealer { Dealer }
-import ./helpers { StackedDeck, finish_day, open_small, start_day }
+import ./helpers {
+  StackedDeck, chosen_rain, errors, finish_day, give_up, link_notice, open_small, start_day,
+}
 import ./rules/storm { Storm }
-import ./wording { link_notice }
 
 with test_tabs, Dealer = StackedDeck { seeds: [1381063, 1596369] }
 
@@ -12,10 +13,6 @@ fn offers(tab: BrowserTab) -> List<Text> { tab.texts(css(".offer small")) }
 fn readings(tab: BrowserTab) -> List<Text> {
   tab.texts(css(".tally, .reading, .clock, .time-left"))
 }
-
-fn errors(tab: BrowserTab) -> List<Text> { tab.texts(css(".figures dt + dd"))[..2] }
-
-fn chosen_rain(tab: BrowserTab) -> List<Text> { tab.texts(css(".welcome [aria-pressed=true]")) }
 
 // Plays a dealt downpour with an idle needle, and leaves it paused.
 fn pause_after(time: Duration) -> BrowserTab {
@@ -111,8 +108,7 @@ test "the offer outlasts choosing a rain and clearing an almanac, but not giving
 
   expect offers(tab) == ["Downpour, paused at 8:30 am"] and chosen_rain(tab) == ["Drizzle"]
   tab.click("Pick up your day")
-  tab.click("Give up this day")
-  tab.click("Give it up")
+  give_up(tab)
   expect offers(tab).is_empty() and chosen_rain(tab) == ["Downpour"]
   tab.reload()
   expect offers(tab).is_empty() and chosen_rain(tab) == ["Downpour"]
@@ -156,8 +152,7 @@ test "if the browser won't save, a pause looks the same, and the day carries on 
   set_time_limit(180s)
   tab = pause_after(26s)
   screen = tab.screen()
-  tab.click("Give up this day")
-  tab.click("Give it up")
+  give_up(tab)
   expect offers(tab).is_empty()
   tab.close()
 

@@ -1,35 +1,26 @@
 import test_tabs { BrowserTab, css, wait }
-import ./helpers { open_small, species_seen, start_day }
+import ./helpers { give_up, open_small, species_seen, start_day }
 import ./rules/storm { Storm }
 import ./rules/units { Species, day_ticks }
 
 with test_tabs
 
-// Looks near the top of a tick's lane, and gives "c" for a ginger coat or "d" for a white one.
-fn animal_drawn(tab: BrowserTab, tick: Int) -> Text {
-  box = tab.bounding_box(css("canvas"))
-  zoom = box.height / 600.0
-  x = 54.0 * zoom + (F64(tick) * 0.618034).floor_mod(1.0) * (box.width - 108.0 * zoom)
-  colors =
-    List.filled_by(12, step => tab.color_at(css("canvas"), x, (42.0 + 4.0 * F64(step)) * zoom))
-  if colors.any(color => color.r > 240 and color.b < 90) { return "c" }
-  if colors.any(color => color.r > 230 and color.b > 245) { "d" } else { "?" }
-}
-
 test "each animal is on the canvas by the time it's counted, and looks like what it's counted as" {
   set_time_limit(120s)
   tab = start_day(address: "/?rain=downpour&storm=1")
-  var counted = "", drawn = ""
+  box = tab.bounding_box(css("canvas"))
+  var counted = List<Species?>(), drawn = List<Species?>()
   for tick in 0..30 {
     before = tab.texts(css(".tally"))
     wait(100ms)
     after = tab.texts(css(".tally"))
-    if after[0] != before[0] { counted.add("d") }
-    if after[1] != before[1] { counted.add("c") }
-    if after != before { drawn.add(animal_drawn(tab, tick)) }
+    if after[0] != before[0] { counted.push(:dog) }
+    if after[1] != before[1] { counted.push(:cat) }
+    if after != before { drawn.push(species_seen(tab, css("canvas"), box, tick, 1)) }
   }
 
-  expect counted == "dccccdccccd" and drawn == counted
+  expect counted == [:dog, :cat, :cat, :cat, :cat, :dog, :cat, :cat, :cat, :cat, :dog]
+  expect drawn == counted
 }
 
 // Plays these ticks. Each animal has to be on the canvas as it's counted. Reading pixels is slow,
@@ -70,13 +61,15 @@ test "they're seen on a wide, sharp screen with reduced motion, after a day was 
   tab = open_small("/")
   tab.set_reduced_motion(true)
   tab.visit("/?rain=cloudburst&storm=2")
-  for button in [
-    "Drizzle", "Start the day", "Pause", "Give up this day", "Give it up", "Cloudburst",
-  ] {
+  for button in ["Drizzle", "Start the day", "Pause"] {
     tab.click(button)
     wait(200ms)
   }
 
+  give_up(tab)
+  wait(200ms)
+  tab.click("Cloudburst")
+  wait(200ms)
   tab.resize(900, 500, pixel_ratio: 2.0)
   tab.click("Start the day")
   watch(tab, Storm(:cloudburst, 2).animals, 0, 50)

@@ -1,13 +1,13 @@
 import test_tabs { BrowserTab, css, wait }
 import ../dealer { Dealer }
-import ../helpers { StackedDeck, open_small, play_out, start_day }
+import ../helpers { StackedDeck, errors, open_small, play_out, start_day }
 import ./helpers as almanac_helpers { everything_saved, rows, save_idle_day, saved_keys }
 
 with test_tabs, Dealer = StackedDeck { seeds: [1381063, 1500000] }
 
 const idle_row = "1381063 26.2 9.5 16.7 3 of 4 0 7 12"
 
-fn chosen_rain(tab: BrowserTab) -> List<Text> { tab.texts(css("[role=tab][aria-selected=true]")) }
+fn rain_on_show(tab: BrowserTab) -> List<Text> { tab.texts(css("[role=tab][aria-selected=true]")) }
 
 fn is_empty(tab: BrowserTab) -> Bool {
   rows(tab).is_empty() and tab.has_text(css(".empty"), "To earn an entry, play a day")
@@ -70,18 +70,18 @@ test "the keyboard works it, and Back finds the welcome as it was, with its link
   welcome = tab.screen()
   tab.press("tab")
   tab.press("enter")
-  expect chosen_rain(tab) == ["Cloudburst"]
+  expect rain_on_show(tab) == ["Cloudburst"]
   tab.press("tab")
   tab.press("tab")
   tab.press("left")
-  expect chosen_rain(tab) == ["Downpour"]
+  expect rain_on_show(tab) == ["Downpour"]
   tab.press("shift+tab")
   tab.press("enter")
   expect tab.screen() == welcome and tab.has_text(css(".outlook"), "storm no. 42.")
   expect tab.texts(css(".reading")) == ["52% cats"] and tab.is_focused("Almanac")
 
   tab.press("enter")
-  expect chosen_rain(tab) == ["Cloudburst"]
+  expect rain_on_show(tab) == ["Cloudburst"]
 }
 
 test "it can't be opened during a day, and Back finds the paper as it was" {
@@ -118,7 +118,7 @@ test "the oldest of 31 days drops out, and clearing empties one rain, but the be
   tab = open_small("/")
   tab.click("Start the day")
   play_out(tab, moves: [(0, 70), (140, 35)])
-  expect tab.texts(css(".figures .player")) == ["21.1 points"]
+  expect errors(tab)[0] == "21.1 points"
   best: List<Text> = ["Your best: 21.1 points out"]
   for number in 2..=30 { save_idle_day(tab, :downpour, number, 1381063) }
   save_idle_day(tab, :drizzle, 1, 1596369)

@@ -1,11 +1,11 @@
 import test_tabs { BrowserTab, css, wait }
 import ../dealer { Dealer }
-import ../helpers { StackedDeck, open_small, play_out }
+import ../helpers {
+  StackedDeck, chosen_rain, errors, link_notice, lost_day_notice, open_small, play_out,
+}
 import ./helpers as almanac_helpers { everything_saved, rows, save_idle_day }
 
 with test_tabs, Dealer = StackedDeck { seeds: [1596369] }
-
-const link_notice = "A storm from a link doesn’t count toward your best."
 
 // All that a paper says about its day, as its replay stands.
 fn story(tab: BrowserTab) -> List<Text> {
@@ -27,7 +27,8 @@ test "an old paper is that evening's, even after a reload with another storm's l
   expect story(tab) == evening
   expect tab.texts(css(".edition")) == ["Day 1, from your almanac"]
   expect not tab.is_visible(link_notice) and not tab.is_visible("Another day")
-  expect tab.texts(css(".figures dt + dd")) == ["20.3 points", "9.8 points", "0 of 2", "1 of 6"]
+  expect errors(tab) == ["20.3 points", "9.8 points"]
+  expect tab.texts(css(".figures dt + dd"))[2..] == ["0 of 2", "1 of 6"]
   expect tab.is_visible("2 in place") and tab.is_visible("The forecaster chased 2")
   expect tab.texts(css(".chases strong")) == ["4 dogs in a row, at 12:06 pm."]
 
@@ -42,7 +43,7 @@ test "an old paper is that evening's, even after a reload with another storm's l
   expect rows(tab) == ["Day 1 1596369 20.3 9.8 10.5 0 of 2 1 2 6"]
   tab.click("Back")
   expect tab.has_text(css(".outlook"), "You’ve been sent storm no. 42.")
-  expect tab.texts(css(".welcome [aria-pressed=true]")) == ["Cloudburst"]
+  expect chosen_rain(tab) == ["Cloudburst"]
   expect everything_saved(tab) == saved
 }
 
@@ -50,7 +51,7 @@ test "an old paper has none of tonight's notices, and leaves tonight's paper as 
   set_time_limit(180s)
   (address, is_full, notice) = each(
     ("/", false, "New best"),
-    ("/", true, "This browser wouldn’t save the day, so it couldn’t be kept in your almanac."),
+    ("/", true, lost_day_notice),
     ("/?rain=downpour&storm=1", false, link_notice),
   )
 
@@ -68,7 +69,7 @@ test "an old paper has none of tonight's notices, and leaves tonight's paper as 
 
   tab.click("Almanac")
   tab.click("Day 7")
-  expect tab.texts(css(".figures .player")) == ["26.2 points"] and not tab.is_visible(notice)
+  expect errors(tab)[0] == "26.2 points" and not tab.is_visible(notice)
   tab.click("Play the replay")
   wait(1s)
   tab.click("Back to the almanac")

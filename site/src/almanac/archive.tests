@@ -1,11 +1,11 @@
 import test_tabs { css, wait }
 import ../dealer { Dealer }
-import ../helpers { StackedDeck, finish_day, open_small, play_out, start_day }
+import ../helpers {
+  StackedDeck, errors, finish_day, give_up, lost_day_notice, open_small, play_out, start_day,
+}
 import ./helpers as almanac_helpers { rows, save_idle_day, saved_keys }
 
 with test_tabs, Dealer = StackedDeck { seeds: [1381063, 1305033] }
-
-const not_kept = "This browser wouldn’t save the day, so it couldn’t be kept in your almanac."
 
 test "a dealt day is entered once, from the moment that it's over" {
   set_time_limit(180s)
@@ -16,7 +16,7 @@ test "a dealt day is entered once, from the moment that it's over" {
   expect tab.texts(css(".time-left")) == ["0 s left"]
   expect saved_keys(tab) == ["almanac/downpour/1/1381063"]
   wait(5s)
-  expect tab.is_visible("Another day") and not tab.is_visible(not_kept)
+  expect tab.is_visible("Another day") and not tab.is_visible(lost_day_notice)
   expect saved_keys(tab) == ["almanac/downpour/1/1381063"]
   expect tab.stored(:unsent, "almanac/downpour/1/1381063")
     == "\{\"seed\":1381063,\"needles\":[50{",50".repeat(719)}]}"
@@ -25,12 +25,11 @@ test "a dealt day is entered once, from the moment that it's over" {
 test "a day from a link isn't entered, and nor is one that's given up" {
   set_time_limit(180s)
   tab = finish_day("/?rain=cloudburst&storm=1305033")
-  expect not tab.is_visible(not_kept)
+  expect not tab.is_visible(lost_day_notice)
   tab.click("Another day")
   wait(10s)
   tab.click("Pause")
-  tab.click("Give up this day")
-  tab.click("Give it up")
+  give_up(tab)
   expect saved_keys(tab).is_empty()
 }
 
@@ -55,13 +54,13 @@ test "if the browser won't save, the paper says so, no day drops out, and the ga
   tab.set_storage_full(true)
   tab.click("Start the day")
   play_out(tab)
-  expect tab.is_visible(not_kept) and tab.texts(css(".figures .player")) == ["26.2 points"]
+  expect tab.is_visible(lost_day_notice) and errors(tab)[0] == "26.2 points"
   expect saved_keys(tab) == before
 
   tab.set_storage_full(false)
   tab.click("Another day")
   play_out(tab)
-  expect not tab.is_visible(not_kept)
+  expect not tab.is_visible(lost_day_notice)
   expect saved_keys(tab).filter(key => not before.has(key)) == ["almanac/downpour/31/1305033"]
   expect before.filter(key => not saved_keys(tab).has(key)) == ["almanac/downpour/1/1000001"]
 }
@@ -74,7 +73,7 @@ test "a day and a best from an earlier version of the page stay until that day i
   tab.store(:local, "bests", `{"errors":{"downpour":262}}`)
   tab.click("Start the day")
   play_out(tab)
-  expect tab.texts(css(".figures dt + dd"))[..2] == ["22.4 points", "10.2 points"]
+  expect errors(tab) == ["22.4 points", "10.2 points"]
   expect tab.is_visible("New best")
   tab.reload()
   tab.click("Almanac")

@@ -1,5 +1,5 @@
 import test_tabs { css }
-import ../helpers { finish_day, finish_day_chasing_dogs, finish_known_day }
+import ../helpers { errors, finish_day, finish_day_chasing_dogs, finish_known_day }
 import ../rules/helpers as rule_helpers { stepped }
 import ../rules/storm { Spell }
 
@@ -23,7 +23,7 @@ test "each change and each chase is listed with its figures" with test_tabs {
 test "a chase of dogs is reported, though a streak of cats came right after" with test_tabs {
   set_time_limit(180s)
   tab = finish_day_chasing_dogs()
-  expect tab.texts(css(".figures .player")) == ["20.3 points"]
+  expect errors(tab)[0] == "20.3 points"
   expect tab.texts(css(".figures div"))[3]
     == "Lucky streaks chased 1 of 6 The forecaster chased 2 Runs that only looked like a change"
   [chase] = tab.texts(css(".chases p")) else panic("there's one chase, and no praise")
@@ -49,7 +49,7 @@ test "a change that left too little time is excused, and the note says why" with
   tab = finish_day("/?rain=cloudburst&storm=1305033")
   tab.resize(1280, 800)
   expect tab.texts(css(".changes tbody tr"))[3] == "4 2:39 pm 40% → 10% Not in time 3.3 s Excused"
-  expect tab.texts(css(".figures .player")) == ["28.0 points"]
+  expect errors(tab)[0] == "28.0 points"
   expect tab.texts(css(".figures div"))[2]
     == "Changes followed 0 of 7 3 missed, 3 in place, 1 excused"
   expect tab.texts(css(".figures div"))[3]

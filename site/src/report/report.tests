@@ -11,7 +11,7 @@ test "the front page has the day's figures, and shares its storm" {
   expect tab.texts(css("hgroup > *")) == [
     "Cats at first, turning to dogs by evening",
     "Window watcher. The forecaster beat you by 6.6 points.",
-    "A storm from a link doesn’t count toward your best.",
+    helpers.link_notice,
   ]
   expect tab.texts(css(".figures div")) == [
     "Your average error 19.4 points Left at 50%, it would be 31.0",

@@ -1,6 +1,6 @@
-type Frames = List<(u8, Percent)> where 1 <= it.size <= 40
+import ./helpers { Frames }
 
-// Each frame has its length in milliseconds, less one, and the needle. They repeat until evening.
+// The frames repeat until evening.
 test "a saved day gives the review that it had, however its frames fell" (
   rain: Rain,
   seed: Seed,

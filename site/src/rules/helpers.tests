@@ -3,6 +3,17 @@ import ./round { Round }
 import ./storm { Spell, Storm }
 import ./units { Percent, Species, day_ticks, ms_per_tick }
 
+// The player's moves on one known day, which is downpour storm 1. The true mix is 75% from tick 0,
+// then 15% from 112, 80% from 300, 20% from 442, 90% from 533 and 25% from 616. The player chases
+// three dogs at tick 96, is late for the first change, sleeps through the second, and follows the
+// last two.
+pub const known_moves: List<(Int, Int)> = [
+  (0, 75), (96, 45), (104, 75), (160, 15), (536, 90), (630, 25),
+]
+
+// Each frame has its length in milliseconds, less one, and the needle.
+pub type Frames = List<(u8, Percent)> where 1 <= it.size <= 40
+
 // A whole day's trace from its moves, each of which is a tick and where the needle goes then.
 pub fn stepped(moves: [(Int, Int)]) -> List<Percent> {
   List.filled_by(day_ticks, tick => {

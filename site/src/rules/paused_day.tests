@@ -1,9 +1,9 @@
+import ./helpers { Frames }
 import ./review { Review }
 
-type Frames = List<(u8, Percent)> where 1 <= it.size <= 40
 type BeforeDusk = Int where 0 <= it < day_ms - ms_per_tick
 
-// Each frame has its length in milliseconds, less one, and the needle. They repeat until `ms`.
+// The frames repeat until `ms`.
 fn play_until(edit round: Round, frames: Frames, ms: Int) {
   loop {
     for (length, needle) in frames {

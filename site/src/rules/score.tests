@@ -1,4 +1,4 @@
-import ./helpers { played, stepped }
+import ./helpers { known_moves, played, stepped }
 import ./storm { Storm }
 
 test "an idle day's score has its gap, its late changes and both counts of chases" {
@@ -10,8 +10,7 @@ test "an idle day's score has its gap, its late changes and both counts of chase
 
 test "a slow change is late as well as a missed one, and no other is" {
   // The verdicts are Slow, Missed, In place, Ahead and Caught.
-  moves = [(0, 75), (96, 45), (104, 75), (160, 15), (536, 90), (630, 25)]
-  score = Score(Review(played(Storm(:downpour, 1), stepped(moves))))
+  score = Score(Review(played(Storm(:downpour, 1), stepped(known_moves))))
   expect (score.late, score.changes, score.chases) == (2, 5, 1)
 }
 
