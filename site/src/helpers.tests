@@ -2,10 +2,12 @@
 import test_tabs { BoundingBox, BrowserTab, css, open_blank_tab, wait }
 import ./dealer { Dealer }
 import ./rules/helpers as rule_helpers { known_moves }
+import ./rules/paused_day { PausedDay }
 import ./rules/storm { Seed }
 import ./rules/units { Species }
 
-// These are the tests' own copies, so that a slip in the page's wording is noticed.
+// These are the tests' own copies, so that a slip in the page's is noticed.
+pub const paused_day_key = "paused-day"
 pub const link_notice = "A storm from a link doesn’t count toward your best."
 
 pub const lost_day_notice =
@@ -63,10 +65,41 @@ pub fn finish_day_chasing_dogs() -> BrowserTab {
   finish_day("/?rain=drizzle&storm=1596369", moves: [(260, 20)])
 }
 
+// Plays a dealt downpour with an idle needle, and leaves it paused.
+pub fn pause_after(time: Duration) -> BrowserTab {
+  tab = start_day()
+  wait(time)
+  tab.click("Pause")
+  tab
+}
+
+pub fn carry_on(tab: BrowserTab, time: Duration) {
+  tab.click("Carry on")
+  wait(time)
+}
+
 // Gives up a day that's paused, and says yes to the question.
 pub fn give_up(tab: BrowserTab) {
   tab.click("Give up this day")
   tab.click("Give it up")
+}
+
+pub fn saved_pause(tab: BrowserTab) -> PausedDay {
+  text = tab.stored(:unsent, paused_day_key) else panic("nothing was kept")
+  PausedDay.read(text) else panic("what was kept can't be read")
+}
+
+// The paused day that the welcome offers, if there is one.
+pub fn offers(tab: BrowserTab) -> List<Text> { tab.texts(css(".offer small")) }
+
+// The figures under the window.
+pub fn readings(tab: BrowserTab) -> List<Text> {
+  tab.texts(css(".tally, .reading, .clock, .time-left"))
+}
+
+// Whether an open question names this day, with the focus on its no.
+pub fn asks_about(tab: BrowserTab, day: Str) -> Bool {
+  tab.texts(css("dialog.confirm")).any(text => text.contains(day)) and tab.is_focused("Keep it")
 }
 
 // The rain that's chosen on the welcome.
