@@ -29,7 +29,7 @@ test "a better day replaces the best for its own rain, and a worse one doesn't" 
   expect tab.count(css(".best")) == 0
 }
 
-test "the first day is kept, even over something that can't be read" {
+test "the first day sets a best, even over saved bests that can't be read" {
   set_time_limit(180s)
   save_bests("raining")
   tab = finish_day("/")
@@ -38,7 +38,7 @@ test "the first day is kept, even over something that can't be read" {
   expect tab.texts(css(".best")) == ["Your best: 26.2 points out"]
 }
 
-test "a day of drizzle is kept as the best in drizzle, and leaves the downpour's alone" {
+test "a day of drizzle sets the best in drizzle, and leaves the downpour's alone" {
   set_time_limit(180s)
   save_bests(`{"errors":{"downpour":900}}`)
   tab = open_small("/")
@@ -52,7 +52,7 @@ test "a day of drizzle is kept as the best in drizzle, and leaves the downpour's
   expect tab.texts(css(".best")) == ["Your best: 90.0 points out"]
 }
 
-test "a day is kept as soon as it's over, while the sky is still clearing" {
+test "a day sets a best as soon as it's over, before its paper comes" {
   set_time_limit(180s)
   tab = start_day()
   wait(72s)
@@ -83,7 +83,7 @@ test "another day after a link's is dealt, and counts" {
   expect tab.texts(css(".best")) == ["Your best: {error} out"]
 }
 
-test "so does a day of other rain than the link's, and only the link's welcome has the notice" {
+test "a day of other rain than the link's counts, and only the link's welcome has the notice" {
   set_time_limit(180s)
   tab = open_small(link)
   expect tab.is_visible(link_notice)

@@ -54,7 +54,7 @@ test "a key that's let go during a pause doesn't stick" {
   expect tab.texts(css(".reading")) == ["52% cats"]
 }
 
-test "nor does one that's still held slide the needle behind the pause screen" {
+test "a key that's still held doesn't slide the needle behind the pause screen" {
   tab = start_day()
   tab.key_down("right")
   tab.press("p")

@@ -62,7 +62,7 @@ test "a dealt day is picked up after a reload, and counts like any other" {
   expect rows(tab) == ["Day 1 1381063 26.2 9.5 16.7 3 of 4 0 7 12"]
 }
 
-test "a day brings back its needle and its rain, and sets the page's link aside"
+test "picking a day up brings back its needle and its rain, and sets the page's link aside"
     with Dealer = StackedDeck { seeds: [1596369, 1500000] } {
   set_time_limit(240s)
   first = open_small("/")
@@ -138,7 +138,7 @@ test "a day that's paused before any animal is counted comes back" {
   expect readings(tab) == ["0 dogs", "50% cats", "8:00 am", "72 s left", "0 cats"]
 }
 
-test "a damaged day isn't offered, and another can be started" {
+test "a damaged paused day isn't offered, and another can be started" {
   tab = pause_after(1s)
   text = tab.stored(:unsent, paused_day_key) else panic("nothing was kept")
   tab.store(:unsent, paused_day_key, each(text.first_bytes(60), text.replace("[50,", "[")))

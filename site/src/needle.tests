@@ -22,7 +22,7 @@ test "the needle follows the mouse across the window, and stops at the ends" {
   }
 }
 
-test "a finger drags it, and it stays put if the touch is interrupted" {
+test "a finger drags the needle, which stays put if the touch is interrupted" {
   tab = open_slowly()
   width = tab.bounding_box(css("canvas")).width
   tab.finger_down(css("canvas"), width * 0.32, 600.0)
@@ -32,7 +32,7 @@ test "a finger drags it, and it stays put if the touch is interrupted" {
   expect reading(tab) == "75% cats"
 }
 
-test "an arrow key nudges it, and sweeps it while held" {
+test "an arrow key nudges the needle, and sweeps it while held" {
   tab = open_slowly()
   tab.press("right")
   wait(1s)

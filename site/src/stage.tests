@@ -56,7 +56,7 @@ test "all day long, and after a pause, every animal that's counted is seen" {
   watch(tab, animals, 300, day_ticks + 10)
 }
 
-test "they're seen on a wide, sharp screen with reduced motion, after a day was given up" {
+test "the animals are seen on a wide, sharp screen with reduced motion, after a day was given up" {
   set_time_limit(180s)
   tab = open_small("/")
   tab.set_reduced_motion(true)

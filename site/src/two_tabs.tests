@@ -41,7 +41,7 @@ test "a day that's open in two tabs counts only where it's finished first"
   expect not second.is_visible(repeat_notice) and saved_keys(second).size == 2
 }
 
-test "it doesn't count again if an earlier version of the page has finished it" {
+test "a paused day doesn't count again if an earlier version of the page has finished it" {
   set_time_limit(180s)
   tab = pause_after(1s)
   day = saved_pause(tab)
@@ -50,7 +50,7 @@ test "it doesn't count again if an earlier version of the page has finished it" 
   expect tab.is_visible(repeat_notice) and saved_keys(tab).is_empty()
 }
 
-test "it counts once if both tabs play it at the same time" {
+test "a day counts once if two tabs play it at the same time" {
   set_time_limit(180s)
   first = pause_after(66s)
   second = open_small("/")

@@ -64,7 +64,7 @@ test "a day that can't be read is left out, and its number isn't used again" {
   expect rows(tab) == ["Day 5 {idle_row}", "Day 3 {idle_row}", "Day 1 {idle_row}"]
 }
 
-test "the keyboard works it, and Back finds the welcome as it was, with its link" {
+test "the keyboard works the almanac, and Back finds the welcome as it was, with its link" {
   tab = open_small("/?rain=cloudburst&storm=42")
   tab.press("right")
   welcome = tab.screen()
@@ -84,7 +84,7 @@ test "the keyboard works it, and Back finds the welcome as it was, with its link
   expect rain_on_show(tab) == ["Cloudburst"]
 }
 
-test "it can't be opened during a day, and Back finds the paper as it was" {
+test "the almanac can't be opened during a day, and Back finds the paper as it was" {
   set_time_limit(180s)
   tab = open_small("/")
   tab.store(:local, "bests", `{"errors":{"downpour":900}}`)

@@ -38,7 +38,7 @@ test "a needle that's never touched isn't praised for a steady hand" with test_t
   expect tab.texts(css(".chases p")) == ["You didn’t chase a single lucky streak."]
 }
 
-test "one that followed a change and chased nothing is" with test_tabs {
+test "a player who followed a change and chased nothing has a steady hand" with test_tabs {
   set_time_limit(180s)
   tab = finish_day("/?rain=downpour&storm=1", moves: [(0, 75), (160, 15)])
   expect tab.texts(css(".chases p")) == ["A steady hand. You didn’t chase a single lucky streak."]
@@ -71,7 +71,7 @@ test "a needle that only drifted over is given no time" {
     == "Drifted over"
 }
 
-test "one that drifted over in time, and went further later, is said to have done both" {
+test "a needle that drifted over in time, and went further later, is said to have done both" {
   (before, after) = (Spell { start: 0, end: 100, mix: 80 }, Spell { start: 100, end: 200, mix: 20 })
   player = stepped([(0, 52), (103, 40), (150, 20)])
   row = row_for(Change(before, after, player, stepped([(0, 80), (110, 45)])), 0)

@@ -32,7 +32,7 @@ test "a change isn't missed unless the forecaster had it before the next one beg
   expect verdict_if_moved_at(150, 200) == :ahead
 }
 
-test "nor unless that left the player 2.5 s" {
+test "a change isn't missed unless the forecaster's time left the player 2.5 s" {
   expect verdict_if_moved_at(700, 175) == :missed
   expect verdict_if_moved_at(700, 176) == :excused
   expect verdict_if_moved_at(700, 190) == :excused
@@ -53,7 +53,7 @@ test "a forecaster that was already there has detected nothing" {
   expect judged([(0, 80), (180, 20)], [(0, 20)]).verdict == :caught
 }
 
-test "nor has one that was sitting on the fence, until it really moves" {
+test "a forecaster that was sitting on the fence has detected nothing until it really moves" {
   expect judged([(0, 80)], [(0, 51), (105, 37)]).verdict == :excused
   change = judged([(0, 80)], [(0, 51), (105, 49), (150, 36)])
   expect change.verdict == :missed and change.forecaster == :followed(150, 105)
@@ -69,7 +69,7 @@ test "a wobble isn't a reaction" {
   expect change.player == :followed(150, 150) and change.forecaster == :stayed_behind
 }
 
-test "exactly halfway isn't over" {
+test "a needle that's exactly halfway isn't on the new side" {
   expect judged([(0, 80), (110, 50)], [(0, 80), (120, 49)]).verdict == :missed
 }
 
@@ -105,7 +105,7 @@ test "a player who was over first doesn't become slow by moving nearer still" {
   expect judged([(0, 52), (103, 40), (150, 20)], forecaster).verdict == :in_place
 }
 
-test "drifting over has to be done within 1.5 s of the forecaster too" {
+test "a player who drifts over more than 1.5 s after the forecaster, and follows later, is slow" {
   forecaster: List<(Int, Int)> = [(0, 80), (110, 45)]
   expect judged([(0, 52), (125, 40), (150, 20)], forecaster).verdict == :in_place
   expect judged([(0, 52), (126, 40), (150, 20)], forecaster).verdict == :slow

@@ -48,35 +48,37 @@ fn expect_agreement(animals: [Species]) {
   expect beliefs[forecast.high + 1..].sum() < over and beliefs[forecast.high..].sum() > under
 }
 
-test "it starts with an open mind" {
+test "the forecaster starts with an open mind" {
   expect forecast_after([]) == Forecast { mix: 50, low: 14, high: 86 }
 }
 
-test "one animal moves it by Bayes' rule" {
+test "one animal moves the forecaster by Bayes' rule" {
   // The mixes have a variance of 690, and 50 + 690 / 50 is 63.8.
   expect forecast_after([:cat]).mix == 64
   expect forecast_after([:dog]).mix == 36
 }
 
-test "it settles on a steady mix, and grows surer" {
+test "the forecaster settles on a steady mix, and grows surer" {
   forecast = forecast_after(spelled("ccdc".repeat(15)))
   expect 70 <= forecast.mix <= 78
   expect forecast.low < 75 < forecast.high and forecast.high - forecast.low < 35
 }
 
-test "it shrugs off one odd animal, but follows a real change" {
+test "the forecaster shrugs off one odd animal, but follows a real change" {
   morning = "cdccc".repeat(12)
   expect forecast_after(spelled(morning + "d")).mix > 65
   expect forecast_after(spelled(morning + "ddcdd".repeat(3))).mix < 35
 }
 
-test "a very long run of cats doesn't close its mind" {
+test "a very long run of cats doesn't close the forecaster's mind" {
   expect forecast_after(spelled("c".repeat(720) + "d".repeat(6))).mix < 25
 }
 
-test "it agrees with a slow model" (animals: List<Species>) { expect_agreement(animals) }
+test "the forecaster agrees with a slow model" (animals: List<Species>) {
+  expect_agreement(animals)
+}
 
-test "it still agrees after a whole day of the heaviest rain" {
+test "the forecaster agrees with a slow model after a whole day of the heaviest rain" {
   set_time_limit(120s)
   expect_agreement(Storm(:cloudburst, 4).animals.filter_map(animal => animal))
 }

@@ -49,7 +49,7 @@ test "the trend compares the two averages once they're rounded" {
   expect trend_with([-5, -5, -5, -5, -5, 15, 15, 15, 15, 12]) == (-5, 14, :unclear)
 }
 
-test "a negative average is rounded to the nearest tenth too" {
+test "a negative average gap is rounded to the nearest tenth" {
   expect trend_with([0, 0, 0, 0, -2, 0, 0, 0, 0, -3]) == (0, -1, :unclear)
 }
 

@@ -14,7 +14,7 @@ test "a change that the animals showed can be missed" {
   expect verdicts(review_of([(0, 90)])) == [:missed, :in_place]
 }
 
-test "a change that the animals never showed can't be" {
+test "a change that the animals never showed can't be missed" {
   expect verdicts(review_of([(0, 90), (300, 20)])) == [:slow, :excused]
 }
 
@@ -73,7 +73,7 @@ test "a change that left 2.4 s after the forecaster's time is excused" {
   expect [0, 4, 6].all(i => review.changes[i].verdict == :missed)
 }
 
-test "one that left exactly 2.5 s is missed" {
+test "a change that left exactly 2.5 s after the forecaster's time is missed" {
   review = idle_review(:cloudburst, 1206139)
   change = review.changes[1]
   expect (change.shift.start, change.shift.end) == (223, 223 + 19 + 25)  // It's at 11:43 am.

@@ -14,7 +14,7 @@ test "six cats in a row are a streak in an even mix" {
     == [Streak { spell: storm.spells()[0], start: 100, end: 106, species: :cat, alike: 6, size: 6 }]
 }
 
-test "they're no streak if the mix really was mostly cats" {
+test "six cats in a row are no streak if the mix really was mostly cats" {
   expect find_streaks(storm_of([(0, 50), (100, 90), (106, 50)], six_cats)).is_empty()
 }
 
@@ -25,28 +25,28 @@ test "a swing toward the streak is a chase" {
   expect chase_by([(0, 50), (125, 65)]) == Chase { tick: 125, needle: 65 }
 }
 
-test "so is one on the streak's very first tick" {
+test "a swing on the streak's very first tick is a chase" {
   expect chase_by([(0, 50), (100, 85)]) == Chase { tick: 100, needle: 85 }
 }
 
-test "a swing that's small, late or the other way isn't" {
+test "a swing that's small, late or the other way isn't a chase" {
   expect chase_by([(0, 50), (110, 64)]) is none
   expect chase_by([(0, 50), (126, 90)]) is none
   expect chase_by([(0, 50), (110, 10)]) is none
 }
 
-test "nor is a needle that was wrong all along, or one that was catching up" {
+test "a needle that was wrong all along, or was catching up, hasn't chased a streak" {
   expect chase_by([(0, 90)]) is none
   expect chase_by([(0, 10), (110, 70)]) is none
 }
 
-test "nor is a swing after a real change" {
+test "a swing after a real change isn't a chase" {
   streak = find_streaks(storm_of([(0, 50), (110, 90)], six_cats))[0]
   expect streak.chase_in(stepped([(0, 50), (109, 90)])) is not none
   expect streak.chase_in(stepped([(0, 50), (110, 90)])) is none
 }
 
-test "dogs can be chased too" {
+test "a streak of dogs can be chased" {
   streak = find_streaks(storm_of([(0, 80)], "ccccd.d.dcccc"))[0]
   expect (streak.species, streak.alike, streak.size, streak.true_share()) == (:dog, 3, 3, 20)
   expect streak.chase_in(stepped([(0, 80), (9, 40)])) == Chase { tick: 9, needle: 40 }
