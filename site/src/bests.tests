@@ -1,4 +1,5 @@
 import test_tabs { BrowserTab, TabStorageArea, css, wait }
+import ./almanac/helpers as almanac_helpers { rows }
 import ./dealer { Dealer }
 import ./helpers { StackedDeck, errors, finish_day, link_notice, open_small, play_out, start_day }
 
@@ -27,6 +28,21 @@ test "a better day replaces the best for its own rain, and a worse one doesn't" 
   expect tab.texts(css(".best")) == ["Your best: {after} points out"]
   tab.click("Drizzle")
   expect tab.count(css(".best")) == 0
+}
+
+test "a day that only ties an earlier version's best is no new best, and is entered all the same"
+    with Dealer = StackedDeck { seeds: [1683467] } {
+  set_time_limit(180s)
+  save_bests(`{"errors":{"downpour":238,"drizzle":150}}`, area: :local)
+  tab = finish_day("/")
+  expect errors(tab)[0] == "23.8 points" and not tab.is_visible("New best")
+  tab.reload()
+  expect tab.texts(css(".best")) == ["Your best: 23.8 points out"]
+  tab.click("Almanac")
+  expect rows(tab).map(row => row.first_bytes(23)) == ["Day 1 1683467 23.8 10.3"]
+  tab.click("Back")
+  tab.click("Drizzle")
+  expect tab.texts(css(".best")) == ["Your best: 15.0 points out"]
 }
 
 test "the first day sets a best, even over saved bests that can't be read" {

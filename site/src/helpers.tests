@@ -110,6 +110,9 @@ pub fn errors(tab: BrowserTab) -> List<Text> {
   tab.texts(css(".figures dt + .player, .figures dt + .forecaster"))
 }
 
+// Whatever a paper says under its headline and its rank.
+pub fn notices(tab: BrowserTab) -> List<Text> { tab.texts(css("hgroup p + p")) }
+
 // Looks for a coat around where a tick's animal should be, this many ticks into its fall. It tries
 // several points, since the animal spins, a bar may cross it, and the canvas may be a frame behind.
 pub fn species_seen(

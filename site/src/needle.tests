@@ -42,6 +42,17 @@ test "an arrow key nudges the needle, and sweeps it while held" {
   expect reading(tab) == "0% cats"
 }
 
+test "both arrow keys hold the needle still, until one is let go" {
+  tab = start_day()
+  tab.key_down("right")
+  tab.key_down("left")
+  wait(1s)
+  expect reading(tab) == "52% cats"
+  tab.key_up("right")
+  wait(1s)
+  expect reading(tab) == "0% cats"
+}
+
 test "a key that was held when the tab was hidden is let go" {
   tab = open_slowly()
   tab.key_down("right")

@@ -1,10 +1,10 @@
 // What one tab's paused day means for another tab.
-import test_tabs { wait }
-import ./almanac/helpers as almanac_helpers { everything_saved, saved_keys }
+import test_tabs { css, wait }
+import ./almanac/helpers as almanac_helpers { everything_saved, rows, saved_keys }
 import ./dealer { Dealer }
 import ./helpers {
-  StackedDeck, asks_about, carry_on, errors, offers, open_small, pause_after, paused_day_key,
-  saved_pause, start_day,
+  StackedDeck, asks_about, carry_on, chosen_rain, errors, give_up, link_notice, notices, offers,
+  open_small, pause_after, paused_day_key, saved_pause, start_day,
 }
 import ./rules/storm { Storm }
 
@@ -59,6 +59,42 @@ test "a day counts once if two tabs play it at the same time" {
   carry_on(second, 9s)
   expect errors(first) == errors(second) and saved_keys(first) == ["almanac/downpour/1/1381063"]
   expect first.is_visible(repeat_notice) != second.is_visible(repeat_notice)
+}
+
+test "a day that's given up in one tab still counts if the other finishes it"
+    with Dealer = StackedDeck { seeds: [1681444] } {
+  set_time_limit(180s)
+  first = pause_after(60s)
+  second = open_small("/")
+  expect offers(second) == ["Downpour, paused at 6:00 pm"]
+  second.click("Pick up your day")
+  give_up(second)
+  expect offers(second).is_empty()
+  second.close()
+
+  carry_on(first, 15s)
+  expect errors(first) == ["22.4 points", "10.2 points"] and notices(first).is_empty()
+  first.click("Change the rain")
+  expect first.texts(css(".best")) == ["Your best: 22.4 points out"]
+  first.click("Almanac")
+  expect rows(first).map(row => row.first_bytes(23)) == ["Day 1 1681444 22.4 10.2"]
+}
+
+test "a link's day that's finished in two tabs has only the link's notice in each" {
+  set_time_limit(180s)
+  first = start_day(address: "/?rain=drizzle&storm=0")
+  wait(60s)
+  first.click("Pause")
+  second = open_small("/")
+  second.click("Pick up your day")
+  for tab in [second, first] {
+    carry_on(tab, 15s)
+    expect notices(tab) == [link_notice]
+  }
+
+  first.click("Change the rain")
+  expect chosen_rain(first) == ["Drizzle"] and first.count(css(".best")) == 0
+  expect offers(first).is_empty() and saved_keys(first).is_empty()
 }
 
 test "finishing or giving up a day leaves the one that another tab has paused since" {

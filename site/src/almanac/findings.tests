@@ -14,6 +14,10 @@ fn habits(tab: BrowserTab) -> List<Text> { tab.texts(css(".habits p")) }
 
 fn trend(tab: BrowserTab) -> List<Text> { tab.texts(css(".trend p")) }
 
+fn forecasts_in(seed: Seed) -> List<Percent> {
+  played(Storm(:cloudburst, seed), stepped([(0, 50)])).forecast_trace()
+}
+
 test "with too few days, the habits and the trend each say how many more they need" {
   tab = open_small("/")
   tab.click("Almanac")
@@ -50,10 +54,7 @@ test "five idle days are too slow, and five like the forecaster's are then impro
   ]
   expect trend(tab) == ["It needs 5 more days to show a trend."]
 
-  for i, seed in storms {
-    forecasts = played(Storm(:cloudburst, seed), stepped([(0, 50)])).forecast_trace()
-    save_day(tab, :cloudburst, 6 + i, seed, forecasts)
-  }
+  for i, seed in storms { save_day(tab, :cloudburst, 6 + i, seed, forecasts_in(seed)) }
 
   expect habits(tab) == [
     "No bad habit stands out",
@@ -63,6 +64,30 @@ test "five idle days are too slow, and five like the forecaster's are then impro
   expect trend(tab) == [
     "Improving",
     "Your average gap went from 10.6 to 0.0, between the five days before and the last five.",
+  ]
+}
+
+test "five days like the forecaster's from an earlier version, and then five idle, are slipping" {
+  set_time_limit(120s)
+  tab = open_small("/")
+  for i, seed in storms {
+    save_day(tab, :cloudburst, 1 + i, seed, forecasts_in(seed), area: :local)
+    save_idle_day(tab, :cloudburst, 6 + i, seed)
+  }
+
+  tab.click("Cloudburst")
+  tab.click("Almanac")
+  expect rows(tab).map(row => row.words().list()[..3].join(" "))
+    == List.filled_by(10, i => "Day {10 - i} {storms[(9 - i) % 5]}")
+  expect trend(tab) == [
+    "Slipping",
+    "Your average gap went from 0.0 to 10.6, between the five days before and the last five.",
+  ]
+  expect habits(tab) == [
+    "Too slow",
+    "When the animals keep disagreeing with your needle, move it sooner and further.",
+    "Over days 6 to 10, 18 of 35 changes were late. Of 100 streaks, you chased 0 and the "
+      + "forecaster 27.",
   ]
 }
 

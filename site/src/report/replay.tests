@@ -1,6 +1,6 @@
 import math { pi }
 import test_tabs { BrowserTab, TestColor, css, wait }
-import ../helpers { finish_known_day, species_seen }
+import ../helpers { finish_day, finish_known_day, species_seen }
 import ../rules/storm { Storm }
 
 with test_tabs
@@ -64,4 +64,17 @@ test "a clip plays around its moment, and the replay can be stopped and started 
   tab.click("Play the replay")
   wait(1s)
   expect moment(tab) == "8:10 am"
+}
+
+test "on a slow screen the replay takes one step a frame, and stops by itself at the day's end" {
+  set_time_limit(180s)
+  tab = finish_day("/")
+  tab.type("Time of day", "700")
+  expect moment(tab) == "7:40 pm"
+  tab.set_frame_rate(2)
+  tab.click("Play the replay")
+  wait(5s)
+  expect moment(tab) == "7:50 pm" and tab.is_visible("Stop the replay")
+  wait(6s)
+  expect moment(tab) == "7:59 pm" and tab.is_visible("Play the replay")
 }
