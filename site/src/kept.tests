@@ -193,3 +193,15 @@ test "a day that's picked up gets the same paper as after an ordinary pause" {
   set_time_limit(240s)
   expect paper_after_pause(true) == paper_after_pause(false)
 }
+
+test "a day that was picked up and given up leaves the next day's focus alone" {
+  set_time_limit(120s)
+  tab = pause_after(1s)
+  tab.reload()
+  tab.click("Pick up your day")
+  give_up(tab)
+  tab.click("Start the day")
+  tab.click("Pause")
+  tab.click("Carry on")
+  expect tab.is_focused("Pause")
+}

@@ -63,8 +63,11 @@ test "a key that was held when the tab was hidden is let go" {
   expect reading(tab) == before and before != "100% cats"
 }
 
-test "the dial points where the slider is set" {
+test "the dial points where the slider is set, even with reduced motion" {
   tab = open_slowly()
+  tab.set_reduced_motion(each(false, true))
+  tab.reload()
+  wait(200ms)
   tab.type("Your forecast, in percent cats", "75")
   wait(200ms)
   box = tab.bounding_box(css("canvas"))

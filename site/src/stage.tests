@@ -1,5 +1,5 @@
 import test_tabs { BrowserTab, css, wait }
-import ./helpers { give_up, open_small, species_seen, start_day }
+import ./helpers { carry_on, give_up, open_small, pause_after, species_seen, start_day }
 import ./rules/storm { Storm }
 import ./rules/units { Species, day_ticks }
 
@@ -109,4 +109,15 @@ test "a day that's picked up has its own animals in the window, even before it c
 
   tab.click("Carry on")
   watch(tab, animals, 50, 70)
+}
+
+test "a paused window isn't drawn again for a new size until the day carries on" {
+  tab = pause_after(1s)
+  wait(200ms)
+  narrow = tab.attribute(css("canvas"), "width")
+  tab.resize(600, 480)
+  wait(200ms)
+  expect tab.attribute(css("canvas"), "width") == narrow
+  carry_on(tab, 200ms)
+  expect tab.attribute(css("canvas"), "width") != narrow
 }

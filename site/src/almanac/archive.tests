@@ -82,6 +82,7 @@ test "a day and a best from an earlier version of the page stay until that day i
   tab.click("Clear this almanac")
   tab.click("Clear it")
   expect saved_keys(tab).is_empty()
+  expect tab.stored(:unsent, "almanac/downpour/removed/almanac/downpour/1/1381063") == "yes"
 
   // A kill may undo the removal.
   save_idle_day(tab, :downpour, 1, 1381063, area: :local)
