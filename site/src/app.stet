@@ -10,8 +10,8 @@ import ./almanac/archive
 import ./bests
 import ./dealer { Dealer, RandomDealer }
 import ./game
-import ./kept
 import ./needle
+import ./paused
 import ./report/report { Report }
 import ./rules/entry { Entry }
 import ./rules/paused_day { PausedDay }
@@ -41,9 +41,9 @@ claim never uses Storage.set except [
   bests.record,
   archive.enter,
   archive.clear,
-  kept.keep,
-  kept.drop,
-  kept.finish,
+  paused.keep,
+  paused.drop,
+  paused.finish,
   archive.reaches_disk,
 ]
 
@@ -65,7 +65,7 @@ claim before bests.record(_, _) { not game.is_repeat }
 claim before archive.enter(_, _) { not game.is_repeat }
 
 // What's kept is the game's day as it stands, and a day from a link is kept as one.
-claim before kept.keep(day) {
+claim before paused.keep(day) {
   day.rain == game.rain
     and day.seed == game.seed
     and day.is_dealt == game.is_dealt
@@ -76,10 +76,10 @@ claim before kept.keep(day) {
 }
 
 // Only a pause keeps a day. It goes only when it's over, or after a yes.
-claim never uses kept.keep except [game.pause]
-claim never uses kept.finish except [game.end_day]
-claim never uses kept.drop except [game.ask_to_start, game.ask_to_give_up]
-claim before kept.drop(_) { dialog.confirm returned true }
+claim never uses paused.keep except [game.pause]
+claim never uses paused.finish except [game.end_day]
+claim never uses paused.drop except [game.ask_to_start, game.ask_to_give_up]
+claim before paused.drop(_) { dialog.confirm returned true }
 
 with Dealer = RandomDealer {}
 
@@ -93,7 +93,7 @@ const commands = [
 var listener = shortcuts.Listener()
 
 fn press(event: KeyEvent) {
-  if game.phase is :welcome | :playing | :clearing and not almanac.is_open { needle.press(event) }
+  if game.phase is :welcome | :playing | :dusk and not almanac.is_open { needle.press(event) }
   if event.repeat { return }
   shortcut = @listener.press(event, commands) else return
   match shortcut {

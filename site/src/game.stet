@@ -5,8 +5,8 @@ import ./almanac/archive
 import ./bests
 import ./dealer { Dealer }
 import ./invitation { Invitation }
-import ./kept
 import ./needle
+import ./paused
 import ./report/replay
 import ./rules/entry { Entry }
 import ./rules/paused_day { PausedDay }
@@ -18,9 +18,9 @@ import ./sound
 import ./wording { paused_at }
 
 // After the day ends, the last animals get this long to land.
-const clearing_ms = 2500
+const dusk_ms = 2500
 
-pub type Phase = welcome | playing | paused | clearing | finished
+pub type Phase = welcome | playing | paused | dusk | finished
 
 // The storm that the page's link names, until it has been played or a day is picked up.
 var invitation = Invitation.read(router.query("rain"), router.query("storm"))
@@ -76,10 +76,10 @@ fn is_sure(question: Str, going: read PausedDay?, accept: Str) -> Bool {
 pub action ask_to_start() {
   skip if running
 
-  if kept.day() is some(day) {
+  if paused.day() is some(day) {
     if not await is_sure("Start a new day?", day, "Start anyway") { return }
 
-    kept.drop(day)
+    paused.drop(day)
   }
 
   start()
@@ -125,7 +125,7 @@ pub fn pause() {
   today = @round else panic("no day is being played")
   id = @day_id else "{Clock.now().ms()}-{@seed}"
   @day_id = id
-  kept.keep(PausedDay {
+  paused.keep(PausedDay {
     id,
     rain: @rain,
     seed: @seed,
@@ -147,10 +147,10 @@ pub fn resume() {
 pub action ask_to_give_up() {
   skip if running
 
-  found = kept.day()
+  found = paused.day()
   going = if found?.id == @day_id { found } else { none }
   if not await is_sure("Give up this day?", going, "Give it up") { return }
-  if going is some(day) { kept.drop(day) }
+  if going is some(day) { paused.drop(day) }
   leave()
 }
 
@@ -162,8 +162,8 @@ pub fn leave() {
 }
 
 fn play_frame(ms: Size) {
-  if @phase == :clearing {
-    if @ms_since_dusk >= clearing_ms { @phase = :finished }
+  if @phase == :dusk {
+    if @ms_since_dusk >= dusk_ms { @phase = :finished }
     @ms_since_dusk += min(ms, ms_per_tick)
     return
   }
@@ -184,8 +184,8 @@ fn play_step(edit round: Round, ms: Size, percent: Percent) {
 }
 
 fn end_day(take review: Review) {
-  @is_repeat = @day_id is some(id) and kept.is_finished(id)
-  if @day_id is some(id) { kept.finish(id) }
+  @is_repeat = @day_id is some(id) and paused.is_finished(id)
+  if @day_id is some(id) { paused.finish(id) }
   @is_new_best = @is_dealt and not @is_repeat and bests.record(@rain, review.errors.player)
   entry = Entry { seed: @seed, needles: review.round.needles }
   @is_lost = @is_dealt and not @is_repeat and not archive.enter(@rain, entry)
@@ -193,7 +193,7 @@ fn end_day(take review: Review) {
   if @is_dealt and not @is_repeat and not @is_lost { check_disk(entry) }
   replay.rewind(review)
   @review = review
-  @phase = :clearing
+  @phase = :dusk
 }
 
 action check_disk(entry: Entry) {
@@ -204,7 +204,7 @@ action check_disk(entry: Entry) {
 
 // The day moves only when a frame is drawn, so no animal goes by unseen.
 task run_clock {
-  run while @phase is :playing | :clearing
+  run while @phase is :playing | :dusk
 
   var last_frame = (await Window.next_frame()).to_int_clamped()
   loop {

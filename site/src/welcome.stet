@@ -3,7 +3,7 @@ import storage
 import ./almanac/almanac
 import ./bests { best_in }
 import ./game
-import ./kept
+import ./paused
 import ./rules/storm { Rain }
 import ./wording { link_notice, paused_at, tenths }
 
@@ -45,12 +45,12 @@ pub view Welcome() {
 }
 
 view Offer() {
-  var offered = kept.day()
-  live _other_tabs = storage.watch(kept.day_key, on.outside_change: @offered = kept.day())
+  var offered = paused.day()
+  live _other_tabs = storage.watch(paused.day_key, on.outside_change: @offered = paused.day())
 
   // A tab that has been asleep may not have heard what the others did.
   fn pick_up() {
-    @offered = kept.day()
+    @offered = paused.day()
     if @offered is some(day) { game.pick_up(day) }
   }
 

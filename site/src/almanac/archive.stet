@@ -71,7 +71,7 @@ pub data Day { place: Place, entry: Entry, score: Score }
 // A rain's days, oldest first, without any that can't be read.
 pub fn days_in(rain: Rain) -> List<Day> {
   ledger = ledger_of(rain)
-  ledger.kept().filter_map(place => {
+  ledger.latest().filter_map(place => {
     text = Storage.get(:unsent, place.key) else try Storage.get(:local, place.key)
     entry = try Entry.read(text)
     some(Day { place, entry, score: Score(entry.review(rain)) })

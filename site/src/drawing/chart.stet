@@ -76,7 +76,7 @@ fn mark_animals(pen: Pen, plot: Plot, storm: Storm) {
 fn shade_streak(pen: Pen, plot: Plot, temptation: Temptation) {
   streak = temptation.streak
   left = plot.x(streak.start) - 2.0
-  if temptation.chase is some(chase) {
+  if temptation.player_chase is some(chase) {
     width = plot.x(max(streak.end, chase.tick)) + 2.0 - left
     fill_box(pen, chase_color, left, plot.top - 6.0, width, plot.bottom - plot.top + 12.0)
   }

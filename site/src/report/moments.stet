@@ -95,7 +95,7 @@ pub view Chases(review: Review) {
     }
     <ul>
       for temptation in review.temptations key temptation.streak.start {
-        chase = temptation.chase else continue
+        chase = temptation.player_chase else continue
         forecast = @forecasts[temptation.streak.peak_in(@forecasts)]
         <ChaseItem streak={temptation.streak} chase={chase} forecast={forecast}/>
       }

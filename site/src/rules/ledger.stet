@@ -58,11 +58,11 @@ pub fn Ledger.next_number(self) -> Int {
 
 pub fn Ledger.next_key(self, seed: Seed) -> Text { "{prefix_of(@rain)}{@next_number()}/{seed}" }
 
-pub fn Ledger.kept(self) -> [Place] { @places[@overflow()..] }
+pub fn Ledger.latest(self) -> [Place] { @places[@overflow()..] }
 
 pub fn Ledger.dropped(self) -> [Place] {
   // Each day is either dropped or kept, and the latest 30 are kept.
-  claim result + @kept() == @places and @kept().size == min(@places.size, 30)
+  claim result + @latest() == @places and @latest().size == min(@places.size, 30)
 
   @places[..@overflow()]
 }

@@ -13,7 +13,7 @@ test "the latest 30 days are kept, and the numbers run on" {
     keys.sort()  // The browser lists day 10 before day 9.
     ledger = Ledger(:drizzle, copy keys)
     keys.retain(key => not ledger.dropped().any(place => place.key == key))
-    expect numbers(ledger.kept()) == List.filled_by(min(day, 30), i => max(day - 29, 1) + i)
+    expect numbers(ledger.latest()) == List.filled_by(min(day, 30), i => max(day - 29, 1) + i)
     expect keys.size == min(day, 30)
   }
 }
@@ -21,6 +21,6 @@ test "the latest 30 days are kept, and the numbers run on" {
 test "two tabs that haven't heard of each other's day both keep theirs" {
   seen = Ledger(:cloudburst, ["almanac/cloudburst/1/1305033"])
   after = Ledger(:cloudburst, [seen.places[0].key, seen.next_key(1990126), seen.next_key(1206139)])
-  expect after.kept()[1].key != after.kept()[2].key
-  expect numbers(after.kept()) == [1, 2, 2] and after.next_number() == 3
+  expect after.latest()[1].key != after.latest()[2].key
+  expect numbers(after.latest()) == [1, 2, 2] and after.next_number() == 3
 }

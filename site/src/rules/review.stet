@@ -5,8 +5,8 @@ import ./storm { Storm }
 import ./streaks { Chase, Streak, find_streaks, was_chased }
 import ./units { Percent, day_ticks }
 
-// `chase` is the player's.
-pub data Temptation { streak: Streak, chase: Chase?, fooled_forecaster: Bool }
+// A lucky streak, and each needle's chase of it, if there was one.
+pub data Temptation { streak: Streak, player_chase: Chase?, forecaster_chase: Chase? }
 
 // How far each needle was from the truth on average, in tenths of a point. `idle` is for a needle
 // that's left at 50% all day.
@@ -46,11 +46,12 @@ pub type Review {
   claim is_error_of(@errors.forecaster, @round.storm, @round.forecast_trace())
   // A streak is marked as chased just when the player's own needle chased it.
   claim every temptation in @temptations {
-    (temptation.chase is not none) == was_chased(temptation.streak, @round.needles)
+    (temptation.player_chase is not none) == was_chased(temptation.streak, @round.needles)
   }
   // The forecaster's needle gets the same test.
   claim every temptation in @temptations {
-    temptation.fooled_forecaster == was_chased(temptation.streak, @round.forecast_trace())
+    (temptation.forecaster_chase is not none)
+      == was_chased(temptation.streak, @round.forecast_trace())
   }
 
 // A storm's spells have no gaps, so the end of the new spell is the start of the next change.
@@ -74,8 +75,11 @@ pub fn Review.new(take round: Round) -> Review {
   changes =
     List.filled_by(spells.size - 1, i => Change(spells[i], spells[i + 1], round.needles, forecasts))
   temptations = find_streaks(round.storm).map(streak => {
-    fooled_forecaster = streak.chase_in(forecasts) is not none
-    Temptation { streak, chase: streak.chase_in(round.needles), fooled_forecaster }
+    Temptation {
+      streak,
+      player_chase: streak.chase_in(round.needles),
+      forecaster_chase: streak.chase_in(forecasts),
+    }
   })
 
   errors = Errors {
@@ -88,15 +92,15 @@ pub fn Review.new(take round: Round) -> Review {
 }
 
 pub fn Review.player_chases(self) -> Size {
-  @temptations.count(temptation => temptation.chase is not none)
+  @temptations.count(temptation => temptation.player_chase is not none)
 }
 
 pub fn Review.forecaster_chases(self) -> Size {
-  @temptations.count(temptation => temptation.fooled_forecaster)
+  @temptations.count(temptation => temptation.forecaster_chase is not none)
 }
 
 pub fn Review.has_chase(self) -> Bool {
-  @temptations.any(temptation => temptation.chase is not none)
+  @temptations.any(temptation => temptation.player_chase is not none)
 }
 
 pub fn Review.shows_steady_hand(self) -> Bool {

@@ -20,9 +20,9 @@ pub fn Score.new(review: Review) -> Score {
     == review.changes.count(change => change.verdict == :slow or change.verdict == :missed)
   claim result.changes == review.changes.size
 
-  claim result.chases == review.temptations.count(temptation => temptation.chase is not none)
+  claim result.chases == review.temptations.count(temptation => temptation.player_chase is not none)
   claim result.forecaster_chases
-    == review.temptations.count(temptation => temptation.fooled_forecaster)
+    == review.temptations.count(temptation => temptation.forecaster_chase is not none)
   claim result.streaks == review.temptations.size
 
   Score {

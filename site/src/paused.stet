@@ -15,12 +15,12 @@ claim not finished_prefix.starts_with(key_prefix) and not key_prefix.starts_with
 pub fn day() -> PausedDay? { PausedDay.read(try Storage.get(:unsent, day_key)) }
 
 // A browser that won't save doesn't stop a pause, so there's nothing to report.
-pub fn keep(paused: PausedDay) {
+pub fn keep(today: PausedDay) {
   claim before Storage.set(area, key, text) {
-    area == :unsent and key == day_key and text == paused.write()
+    area == :unsent and key == day_key and text == today.write()
   }
 
-  if not is_finished(paused.id) { _ = Storage.set(:unsent, day_key, paused.write()) }
+  if not is_finished(today.id) { _ = Storage.set(:unsent, day_key, today.write()) }
 }
 
 // Another tab may have paused a day since this one was read, and then that one stays.
