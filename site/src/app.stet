@@ -18,6 +18,7 @@ import ./rules/paused_day { PausedDay }
 import ./rules/review { Review }
 import ./rules/round { Round }
 import ./rules/storm { Storm }
+import ./saved
 import ./sound
 import ./stage { Stage }
 
@@ -35,6 +36,14 @@ claim never uses sound.call except [game.play_step]
 // A storm from a link never changes a saved best.
 claim before bests.record(_, _) { game.is_dealt }
 
+// Every write goes through saved.stet.
+claim never uses Storage.set except [
+  saved.write,
+  saved.remove_day,
+  saved.change_bests,
+  saved.reaches_disk,
+]
+
 // Each of these saves text only in `:unsent`, the one area that outlasts a killed browser, and has
 // a claim that says so. A proof can't see a slot's area, so for the bests that's only tested.
 claim never uses Storage.set except [
@@ -44,7 +53,7 @@ claim never uses Storage.set except [
   paused.keep,
   paused.drop,
   paused.finish,
-  archive.reaches_disk,
+  saved.reaches_disk,
 ]
 
 // Only a dealt day is entered in the almanac, under its own rain and storm, and only as it ends.
@@ -53,7 +62,7 @@ claim before archive.enter(rain, entry) {
 }
 
 claim never uses archive.enter except [game.end_day]
-claim never uses archive.reaches_disk except [game.end_day]
+claim never uses saved.reaches_disk except [game.end_day]
 
 // Looking at the almanac or an old paper changes nothing. Apart from a day's end and the paused
 // day, all that's ever written is a clearing that the player has said yes to.

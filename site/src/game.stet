@@ -14,6 +14,7 @@ import ./rules/review { Review }
 import ./rules/round { Round }
 import ./rules/storm { Rain, Seed, Storm }
 import ./rules/units { Percent, Species, ms_per_tick }
+import ./saved
 import ./sound
 import ./wording { paused_at }
 
@@ -199,7 +200,7 @@ fn end_day(take review: Review) {
 action check_disk(entry: Entry) {
   restart if running
 
-  @is_at_risk = not await archive.reaches_disk(entry)
+  @is_at_risk = not await saved.reaches_disk(entry.write())
 }
 
 // The day moves only when a frame is drawn, so no animal goes by unseen.

@@ -4,7 +4,7 @@ import ./almanac/helpers as almanac_helpers { rows, save_idle_day, saved_keys }
 import ./dealer { Dealer }
 import ./helpers {
   StackedDeck, carry_on, chosen_rain, errors, give_up, link_notice, offers, open_small, pause_after,
-  paused_day_key, readings, saved_pause, start_day,
+  readings, saved_pause, start_day,
 }
 
 with test_tabs, Dealer = StackedDeck { seeds: [1381063, 1596369] }
@@ -140,8 +140,8 @@ test "a day that's paused before any animal is counted comes back" {
 
 test "a damaged paused day isn't offered, and another can be started" {
   tab = pause_after(1s)
-  text = tab.stored(:unsent, paused_day_key) else panic("nothing was kept")
-  tab.store(:unsent, paused_day_key, each(text.first_bytes(60), text.replace("[50,", "[")))
+  text = tab.stored(:unsent, helpers.paused_day_key) else panic("nothing was kept")
+  tab.store(:unsent, helpers.paused_day_key, each(text.first_bytes(60), text.replace("[50,", "[")))
   tab.reload()
   expect offers(tab).is_empty()
   tab.click("Start the day")
@@ -163,7 +163,7 @@ test "if the browser won't save, a pause looks the same, and the day carries on 
   full.click("Start the day")
   wait(26s)
   full.click("Pause")
-  expect full.screen() == screen and full.stored(:unsent, paused_day_key) is none
+  expect full.screen() == screen and full.stored(:unsent, helpers.paused_day_key) is none
   carry_on(full, 49s)
   expect errors(full) == ["26.2 points", "9.5 points"]
 }

@@ -5,6 +5,7 @@ import ./bests { best_in }
 import ./game
 import ./paused
 import ./rules/storm { Rain }
+import ./saved
 import ./wording { link_notice, paused_at, tenths }
 
 table outlook(rain: Rain) -> Str {
@@ -46,7 +47,7 @@ pub view Welcome() {
 
 view Offer() {
   var offered = paused.day()
-  live _other_tabs = storage.watch(paused.day_key, on.outside_change: @offered = paused.day())
+  live _other_tabs = storage.watch(saved.paused_day_key, on.outside_change: @offered = paused.day())
 
   // A tab that has been asleep may not have heard what the others did.
   fn pick_up() {

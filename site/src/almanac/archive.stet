@@ -1,34 +1,12 @@
-// The almanac's days, as the browser keeps them. They're saved in the `:unsent` area, which
-// outlasts both a reload on a day's last frame and a killed browser. Earlier versions of the page
-// saved them in `:local`, so days are read and removed there too.
-import browser
+// The almanac's days, as the browser keeps them.
 import ../rules/entry { Entry }
-import ../rules/ledger { Ledger, Place, prefix_of, removal_key }
+import ../rules/ledger { Ledger, Place, prefix_of }
 import ../rules/score { Score }
 import ../rules/storm { Rain }
+import ../saved
 
 // It's read afresh each time, since another tab may have entered a day.
-fn ledger_of(rain: Rain) -> Ledger {
-  earlier = Storage.keys(:local).filter(key => {
-    Storage.get(:unsent, key) is none and Storage.get(:unsent, removal_key(rain, key)) is none
-  })
-
-  Ledger(rain, Storage.keys(:unsent) + earlier)
-}
-
-// A kill can undo a removal from `:local`, so that leaves a mark which a kill can't.
-fn remove(rain: Rain, key: Str) {
-  claim after Storage.set(area, removed, _) returned _ {
-    if area == :local {
-      Storage.set(:unsent, removal_key(rain, removed), some("yes")) called
-    }
-  }
-
-  _ = Storage.set(:unsent, key, none)
-  if Storage.get(:local, key) is none { return }
-  _ = Storage.set(:local, key, none)  // This comes first, to make room for the mark.
-  _ = Storage.set(:unsent, removal_key(rain, key), "yes")
-}
+fn ledger_of(rain: Rain) -> Ledger { Ledger(rain, saved.keys_for(rain)) }
 
 // Returns false if the browser wouldn't save the day.
 pub fn enter(rain: Rain, entry: Entry) -> Bool {
@@ -41,16 +19,10 @@ pub fn enter(rain: Rain, entry: Entry) -> Bool {
   // No older day drops out for one that couldn't be saved.
   claim if not result { Storage.set.calls.size == 1 }
 
-  if not Storage.set(:unsent, ledger_of(rain).next_key(entry.seed), entry.write()) { return false }
+  if not saved.write(ledger_of(rain).next_key(entry.seed), entry.write()) { return false }
   ledger = ledger_of(rain)
-  for place in ledger.dropped() { remove(rain, place.key) }
+  for place in ledger.dropped() { saved.remove_day(rain, place.key) }
   true
-}
-
-// The browser copies a save to its disk afterward, and doesn't say if that fails. It does for a
-// file, so this writes the day as one too, which is never read.
-pub fn reaches_disk(entry: Entry) -> Bool {
-  await Storage.set_file("disk-check", File([entry.write()], "day.json"))
 }
 
 pub fn clear(rain: Rain) {
@@ -60,7 +32,7 @@ pub fn clear(rain: Rain) {
   }
 
   ledger = ledger_of(rain)
-  for place in ledger.places { remove(rain, place.key) }
+  for place in ledger.places { saved.remove_day(rain, place.key) }
 }
 
 // Whether anything is saved for a rain, even a day that can't be read.
@@ -72,8 +44,7 @@ pub data Day { place: Place, entry: Entry, score: Score }
 pub fn days_in(rain: Rain) -> List<Day> {
   ledger = ledger_of(rain)
   ledger.latest().filter_map(place => {
-    text = Storage.get(:unsent, place.key) else try Storage.get(:local, place.key)
-    entry = try Entry.read(text)
+    entry = try Entry.read(try saved.read_or_earlier(place.key))
     some(Day { place, entry, score: Score(entry.review(rain)) })
   })
 }

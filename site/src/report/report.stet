@@ -3,11 +3,11 @@ import browser
 import icons { Icon }
 import widgets/toasts
 import ../almanac/almanac
-import ../bests
 import ../game
 import ../invitation { Invitation }
 import ../rules/review { Review }
 import ../rules/storm { Rain, Seed }
+import ../saved
 import ../wording { link_notice, tenths }
 import ./bulletin { headline, outcome, verdict_counts }
 import ./chart_view { Chart }
@@ -82,7 +82,7 @@ view Notices() {
     <p class="lost-notice" role="alert">
       "This browser wouldn’t save the day, so it couldn’t be kept in your almanac."
     </p>
-  } else if game.is_dealt and not game.is_repeat and bests.has_failed {
+  } else if game.is_dealt and not game.is_repeat and saved.bests_have_failed {
     <p class="lost-notice" role="alert">"This browser wouldn’t save your best."</p>
   } else if game.is_at_risk {
     <p class="lost-notice" role="alert">

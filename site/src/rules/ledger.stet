@@ -19,12 +19,9 @@ pub type Ledger { pub readonly rain: Rain, pub readonly places: List<Place> }
 
 pub fn prefix_of(rain: Rain) -> Text { "{key_prefix}{rain.name}/" }
 
-// Where it's noted that a day has been removed. It has no number, so it's never taken for a day.
-pub fn removal_key(rain: Rain, key: Str) -> Text { "{prefix_of(rain)}removed/{key}" }
-
-// No key belongs to two rains, and the bests' key belongs to none.
+// No key belongs to two rains.
 claim every rain: Rain {
-  not "bests".starts_with(prefix_of(rain)) and every other: Rain {
+  every other: Rain {
     prefix_of(rain).starts_with(prefix_of(other)) == (rain == other)
   }
 }
