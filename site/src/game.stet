@@ -4,6 +4,7 @@ import widgets/dialog
 import ./almanac/archive
 import ./bests
 import ./dealer { Dealer }
+import ./frames { each_frame }
 import ./invitation { Invitation }
 import ./needle
 import ./paused
@@ -13,7 +14,7 @@ import ./rules/paused_day { PausedDay }
 import ./rules/review { Review }
 import ./rules/round { Round }
 import ./rules/storm { Rain, Seed, Storm }
-import ./rules/units { Percent, Species, ms_per_tick }
+import ./rules/units { Percent, Species }
 import ./saved
 import ./sound
 import ./wording { paused_at }
@@ -165,7 +166,7 @@ pub fn leave() {
 fn play_frame(ms: Size) {
   if @phase == :dusk {
     if @ms_since_dusk >= dusk_ms { @phase = :finished }
-    @ms_since_dusk += min(ms, ms_per_tick)
+    @ms_since_dusk += ms
     return
   }
 
@@ -207,12 +208,7 @@ action check_disk(entry: Entry) {
 task run_clock {
   run while @phase is :playing | :dusk
 
-  var last_frame = (await Window.next_frame()).to_int_clamped()
-  loop {
-    now = (await Window.next_frame()).to_int_clamped()
-    play_frame(now - last_frame)
-    last_frame = now
-  }
+  await each_frame(frame => play_frame(frame.whole_ms()))
 }
 
 task pause_when_hidden {

@@ -1,5 +1,6 @@
 // The player's needle, and the ways to move it.
 import browser
+import ./frames { each_frame }
 import ./game
 import ./rules/units { Percent }
 
@@ -66,12 +67,7 @@ fn push(points: F64) {
 task glide {
   run while @is_left_held or @is_right_held
 
-  var last_frame = await Window.next_frame()
-  loop {
-    now = await Window.next_frame()
-    push(points_per_second * min(now - last_frame, 100.0) / 1000.0)
-    last_frame = now
-  }
+  await each_frame(frame => push(points_per_second * frame.ms() / 1000.0))
 }
 
 // A finger may be lifted over a pause or the paper, so the whole page listens for that. A key or a

@@ -1,4 +1,5 @@
 // Which moment of the finished day is being looked at.
+import ../frames { each_frame }
 import ../rules/review { Review }
 import ../rules/units { Tick, day_ticks, ms_per_tick, ticks_per_second }
 
@@ -40,10 +41,5 @@ pub fn play_clip(start: Tick, end: Tick) {
 task run {
   run while @is_running
 
-  var last_frame = await Window.next_frame()
-  loop {
-    now = await Window.next_frame()
-    @time = min(@time + min((now - last_frame) / F64(ms_per_tick), 1.0), @stop_time)
-    last_frame = now
-  }
+  await each_frame(frame => @time = min(@time + frame.ms() / F64(ms_per_tick), @stop_time))
 }
