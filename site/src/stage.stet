@@ -2,8 +2,8 @@
 import browser
 import ./drawing/colors { player_color }
 import ./drawing/dial { Needle }
+import ./drawing/pen { Pen, keep_drawn }
 import ./drawing/scene { draw_scene }
-import ./drawing/pen as drawing { Pen }
 import ./game
 import ./needle
 import ./rules/round { day_ms }
@@ -19,21 +19,12 @@ const sample_length_ms = 78_000.0
 live sample_storm = Storm(game.rain, 7)
 
 fn paint(canvas: HTMLCanvasElement) {
-  pen = canvas.get_context("2d") else return
-  is_still = Window.matches_media("(prefers-reduced-motion: reduce)")
-  var paused_wipes: Int? = none
-  loop {
-    now = await Window.next_frame()
-
-    // A pause is painted once, since a day that has just been picked up isn't on the canvas yet,
-    // and again if the canvas is wiped.
-    is_paused = game.phase == :paused
-    if not (is_paused and paused_wipes == drawing.wipes) {
-      draw(pen, if is_still { 0.0 } else { now })
-    }
-
-    paused_wipes = if is_paused { drawing.wipes } else { none }
-  }
+  is_motion_reduced = Window.matches_media("(prefers-reduced-motion: reduce)")
+  await keep_drawn(
+    canvas,
+    () => if game.phase == :paused { :frozen } else { :moving },
+    (pen, now) => draw(pen, if is_motion_reduced { 0.0 } else { now }),
+  )
 }
 
 fn draw(pen: Pen, sample_ms: F64) {

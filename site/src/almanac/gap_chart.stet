@@ -17,7 +17,7 @@ pub view GapChart(days: List<Day>) {
       key={@in_words}
       role="img"
       aria-label="A chart of your gaps, oldest first: {@in_words}"
-      on.mount={await keep_drawn(element, () => 0.0, pen => draw_gaps(pen, @gaps))}
+      on.mount={await keep_drawn(element, () => :still(0.0), (pen, _) => draw_gaps(pen, @gaps))}
     ></canvas>
     <figcaption>
       <span class="player">"Your gap, in points"</span>

@@ -6,7 +6,7 @@ pub type Pen = CanvasRenderingContext2D
 
 // After the browser resets its graphics, it gives each canvas back blank. This counts those times,
 // so that whatever isn't painted at every frame can be painted again.
-pub var wipes = 0
+var wipes = 0
 
 task count_wipes { document.on_contextrestored(_ => @wipes += 1, capture: true) }
 
@@ -31,17 +31,36 @@ pub fn fit(pen: Pen) -> (F64, F64) {
   (width, height)
 }
 
-// Draws a canvas at once, and again whenever its size or the moment that it shows has changed, or
-// it has been wiped.
-pub fn keep_drawn(canvas: HTMLCanvasElement, moment: fn() -> F64, draw: fn(Pen)) {
+// What a canvas shows, which says how often it has to be drawn.
+pub type Picture =
+  | moving              // It's drawn at every frame.
+  | still(moment: F64)  // It's drawn whenever that moment or the canvas's size has changed.
+  | frozen              // It's drawn once, and stretches if the canvas's size changes.
+
+// Draws a canvas as often as its picture needs, and again if it's wiped. `draw` is given the
+// frame's time. Only a moving picture may use that, since the others don't wait for their first
+// frame.
+pub fn keep_drawn(canvas: HTMLCanvasElement, showing: fn() -> Picture, draw: fn(Pen, F64)) {
   pen = canvas.get_context("2d") else return
-  var drawn: (Int, Int, F64, F64, Int)? = none
+  var now = if showing() == :moving { await Window.next_frame() } else { 0.0 }
+  var drawn: (Picture, Dimensions?, Int)? = none
   loop {
+    picture = showing()
     wanted =
-      (canvas.client_width, canvas.client_height, window.device_pixel_ratio, moment(), @wipes)
-    if drawn != wanted { draw(pen) }
+      (picture, if picture is :still(_) { some(dimensions_of(canvas)) } else { none }, @wipes)
+    if picture == :moving or drawn != wanted { draw(pen, now) }
     drawn = wanted
-    _ = await Window.next_frame()
+    now = await Window.next_frame()
+  }
+}
+
+data Dimensions { width: Int, height: Int, pixel_ratio: F64 }
+
+fn dimensions_of(canvas: HTMLCanvasElement) -> Dimensions {
+  Dimensions {
+    width: canvas.client_width,
+    height: canvas.client_height,
+    pixel_ratio: window.device_pixel_ratio,
   }
 }
 

@@ -21,7 +21,11 @@ pub view Chart(review: Review) {
       on.pointerdown={seek_to(event)}
       on.pointermove={if not replay.is_running { seek_to(event) }}
       on.mount={
-        await keep_drawn(element, () => replay.time, pen => draw_chart(pen, review, replay.time))
+        await keep_drawn(
+          element,
+          () => :still(replay.time),
+          (pen, _) => draw_chart(pen, review, replay.time),
+        )
       }
     ></canvas>
     <figcaption>

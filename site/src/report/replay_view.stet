@@ -35,7 +35,9 @@ pub view Replay(round: Round) {
         id="rerun"
         role="img"
         aria-label="The window at {time_of_day(replay.tick)}"
-        on.mount={await keep_drawn(element, () => replay.time, pen => draw(pen, round))}
+        on.mount={
+          await keep_drawn(element, () => :still(replay.time), (pen, _) => draw(pen, round))
+        }
       ></canvas>
     </div>
     <div class="transport">
