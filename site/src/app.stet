@@ -33,8 +33,21 @@ claim never uses PausedDay.round except [game.pick_up]
 claim never uses Entry.review except [archive.days_in, almanac.open_paper]
 claim never uses sound.call except [game.play_step]
 
-// A storm from a link never changes a saved best.
-claim before bests.record(_, _) { game.is_dealt }
+// A day counts only as it ends, only if it was dealt, and not if another tab has finished it.
+claim before game.count_day(_) { game.is_dealt }
+
+claim before game.count_day(_) {
+  if game.day_id is some(id) { paused.is_finished(id) returned false }
+}
+
+claim never uses game.count_day except [game.end_day]
+
+// Nothing else changes a best or enters a day, so a storm from a link does neither. A day is
+// entered under its own rain and storm.
+claim never uses bests.record except [game.count_day]
+claim never uses archive.enter except [game.count_day]
+claim never uses saved.reaches_disk except [game.count_day]
+claim before archive.enter(rain, entry) { rain == game.rain and entry.seed == game.seed }
 
 // Every write goes through saved.stet.
 claim never uses Storage.set except [
@@ -56,22 +69,9 @@ claim never uses Storage.set except [
   saved.reaches_disk,
 ]
 
-// Only a dealt day is entered in the almanac, under its own rain and storm, and only as it ends.
-claim before archive.enter(rain, entry) {
-  game.is_dealt and rain == game.rain and entry.seed == game.seed
-}
-
-claim never uses archive.enter except [game.end_day]
-claim never uses saved.reaches_disk except [game.end_day]
-
 // Looking at the almanac or an old paper changes nothing. Apart from a day's end and the paused
 // day, all that's ever written is a clearing that the player has said yes to.
-claim never uses bests.record except [game.end_day]
 claim before archive.clear(_) { dialog.confirm returned true }
-
-// A day that another tab has finished doesn't count again.
-claim before bests.record(_, _) { not game.is_repeat }
-claim before archive.enter(_, _) { not game.is_repeat }
 
 // What's kept is the game's day as it stands, and a day from a link is kept as one.
 claim before paused.keep(day) {
@@ -150,8 +150,13 @@ view Page() {
     </header>
     if almanac.is_open {
       <Almanac/>
-    } else if game.phase == :finished and game.review is some(review) {
-      <Report review={review} rain={game.rain} seed={game.seed} edition={:tonight}/>
+    } else if game.phase == :finished and game.evening is some(evening) {
+      <Report
+        review={evening.review}
+        rain={game.rain}
+        seed={game.seed}
+        edition={:tonight(evening.ending)}
+      />
     } else {
       <Stage/>
     }

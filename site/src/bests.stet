@@ -11,9 +11,10 @@ pub fn best_in(rain: Rain) -> Size? {
   saved.all_bests().filter_map(bests => bests.errors.get(rain.name)).min()
 }
 
-// Returns true if this beat an earlier best.
+// A rain's first day beats nothing.
+pub fn is_beaten(rain: Rain, error: Size) -> Bool { best_in(rain) is some(best) and error < best }
+
+// Returns false if the browser wouldn't save the bests.
 pub fn record(rain: Rain, error: Size) -> Bool {
-  is_better = best_in(rain) is some(best) and error < best
   saved.change_bests(it => it.errors[rain.name] = min(error, it.errors.get(rain.name) else error))
-  is_better
 }

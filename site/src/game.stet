@@ -9,6 +9,7 @@ import ./invitation { Invitation }
 import ./needle
 import ./paused
 import ./report/replay
+import ./rules/ending { Ending }
 import ./rules/entry { Entry }
 import ./rules/paused_day { PausedDay }
 import ./rules/review { Review }
@@ -24,6 +25,9 @@ const dusk_ms = 2500
 
 pub type Phase = welcome | playing | paused | dusk | finished
 
+// What there is to say about a day once it's over.
+pub data Evening { review: Review, ending: Ending }
+
 // The storm that the page's link names, until it has been played or a day is picked up.
 var invitation = Invitation.read(router.query("rain"), router.query("storm"))
 
@@ -32,15 +36,11 @@ pub var rain = @invitation?.rain else Rain.downpour
 pub var seed: Seed = 0
 pub var is_dealt = false  // Otherwise a link named the day's storm.
 pub var round: Round? = none
-pub var review: Review? = none
+pub var evening: Evening? = none
 pub var ms_since_dusk = 0
-pub var is_new_best = false
-pub var is_lost = false     // The day belongs in the almanac, but the browser wouldn't save it.
-pub var is_at_risk = false  // It was saved, but the browser can't write to its disk.
-pub var is_repeat = false   // Another tab had the same day, and finished it first.
 
 // A day gets its id when it's first paused, and has the same one in any tab that picks it up.
-var day_id: Text? = none
+pub var day_id: Text? = none
 
 // A pause gives the focus back to where it was, but the button that picked a day up has gone.
 var is_focus_lost = false
@@ -49,9 +49,9 @@ var is_focus_lost = false
 // unless another tab finished it first.
 tested claim if @round is some(today) and today.is_over() {
   @phase is not (:playing | :paused)
-    and @review is some(judged)
-    and if @is_dealt and not @is_repeat {
-      bests.best_in(@rain) is some(best) and best <= judged.errors.player
+    and @evening is some(evening)
+    and if @is_dealt and evening.ending != :repeat {
+      bests.best_in(@rain) is some(best) and best <= evening.review.errors.player
     }
 }
 
@@ -114,7 +114,7 @@ pub fn pick_up(day: PausedDay) {
 
 fn begin(take round: Round, needle_position: F64) {
   @round = round
-  @review = none
+  @evening = none
   @ms_since_dusk = 0
   @phase = :playing
   @is_focus_lost = false
@@ -158,7 +158,7 @@ pub action ask_to_give_up() {
 
 pub fn leave() {
   @round = none
-  @review = none
+  @evening = none
   @ms_since_dusk = 0
   @phase = :welcome
 }
@@ -186,22 +186,38 @@ fn play_step(edit round: Round, ms: Size, percent: Percent) {
 }
 
 fn end_day(take review: Review) {
-  @is_repeat = @day_id is some(id) and paused.is_finished(id)
+  is_repeat = @day_id is some(id) and paused.is_finished(id)
   if @day_id is some(id) { paused.finish(id) }
-  @is_new_best = @is_dealt and not @is_repeat and bests.record(@rain, review.errors.player)
-  entry = Entry { seed: @seed, needles: review.round.needles }
-  @is_lost = @is_dealt and not @is_repeat and not archive.enter(@rain, entry)
-  @is_at_risk = false
-  if @is_dealt and not @is_repeat and not @is_lost { check_disk(entry) }
+  ending: Ending = if not @is_dealt {
+    :from_link
+  } else if is_repeat {
+    :repeat
+  } else {
+    count_day(review)
+  }
+
   replay.rewind(review)
-  @review = review
+  @evening = Evening { review, ending }
   @phase = :dusk
 }
 
+fn count_day(review: Review) -> Ending {
+  is_new_best = bests.is_beaten(@rain, review.errors.player)
+  is_best_saved = bests.record(@rain, review.errors.player)
+  entry = Entry { seed: @seed, needles: review.round.needles }
+  if not archive.enter(@rain, entry) { return :counted(is_new_best, :day_not_saved) }
+  check_disk(entry)
+  :counted(is_new_best, if is_best_saved { none } else { :best_not_saved })
+}
+
+// The paper doesn't wait for the disk, so this may change its ending afterward.
 action check_disk(entry: Entry) {
   restart if running
 
-  @is_at_risk = not await saved.reaches_disk(entry.write())
+  if await saved.reaches_disk(entry.write()) { return }
+  if edit @evening is some(evening) and evening.ending is :counted(is_new_best, none) {
+    evening.ending = :counted(is_new_best, :disk_not_written)
+  }
 }
 
 // The day moves only when a frame is drawn, so no animal goes by unseen.

@@ -72,9 +72,11 @@ pub fn reaches_disk(text: Str) -> Bool {
 live current_bests = storage.slot(bests_key, Bests {}, area: :unsent)
 live earlier_bests = storage.slot(bests_key, Bests {}, area: :local)
 
-pub live bests_have_failed = @current_bests.has_failed
-
 // This version's bests and an earlier version's, either of which may have the smaller error.
 pub fn all_bests() -> List<Bests> { [@current_bests.value, @earlier_bests.value] }
 
-pub fn change_bests(make_change: pure fn(edit Bests)) { @current_bests.change(make_change) }
+// Returns false if the browser wouldn't save them.
+pub fn change_bests(make_change: pure fn(edit Bests)) -> Bool {
+  @current_bests.change(make_change)
+  not @current_bests.has_failed
+}

@@ -5,9 +5,9 @@ import widgets/toasts
 import ../almanac/almanac
 import ../game
 import ../invitation { Invitation }
+import ../rules/ending { Ending, Trouble }
 import ../rules/review { Review }
 import ../rules/storm { Rain, Seed }
-import ../saved
 import ../wording { link_notice, tenths }
 import ./bulletin { headline, outcome, verdict_counts }
 import ./chart_view { Chart }
@@ -15,7 +15,7 @@ import ./masthead { Masthead }
 import ./moments { Changes, Chases }
 import ./replay_view { Replay }
 
-pub type Edition = tonight | old_day(number: Int)
+pub type Edition = tonight(Ending) | old_day(number: Int)
 
 pub action copy_link(rain: Rain, seed: Seed) {
   skip if running
@@ -40,12 +40,12 @@ pub view Report(review: Review, rain: Rain, seed: Seed, edition: Edition) {
         <h2 tabindex="-1" autofocus>{headline(review.round.storm)}</h2>
         <p><strong>"{review.errors.rank().title}."</strong> " {outcome(review.errors)}"</p>
         match edition {
-          :tonight => <Notices/>
+          :tonight(ending) => <Notice ending={ending}/>
           :old_day(number) => <p class="edition">"Day {number}, from your almanac"</p>
         }
       </hgroup>
       <div class="row">
-        if edition == :tonight {
+        if edition is :tonight(_) {
           <button class="primary" on.click={game.ask_to_start()}>"Another day"</button>
           <button class="ghost" on.click={game.leave()}>"Change the rain"</button>
           <button id="open-almanac" class="ghost" on.click={almanac.open()}>"Almanac"</button>
@@ -59,7 +59,7 @@ pub view Report(review: Review, rain: Rain, seed: Seed, edition: Edition) {
         </button>
       </div>
     </header>
-    <Figures review={review} is_new_best={edition == :tonight and game.is_new_best}/>
+    <Figures review={review} is_new_best={edition is :tonight(:counted(true, _))}/>
     <div id="replay" class="spread">
       <Chart review={review}/>
       <Replay round={review.round}/>
@@ -71,23 +71,20 @@ pub view Report(review: Review, rain: Rain, seed: Seed, edition: Edition) {
   </main>
 }
 
-view Notices() {
-  if not game.is_dealt { <p class="link-notice">{link_notice}</p> }
-  if game.is_dealt and game.is_repeat {
-    <p class="repeat-notice">
+table warning(trouble: Trouble) -> Str {
+  :day_not_saved    => "This browser wouldn’t save the day, so it couldn’t be kept in your almanac."
+  :best_not_saved   => "This browser wouldn’t save your best."
+  :disk_not_written => "This browser couldn’t write to its disk, so the day and its best may not last."
+}
+
+view Notice(ending: Ending) {
+  match ending {
+    :from_link => <p class="link-notice">{link_notice}</p>
+    :repeat => <p class="repeat-notice">
       "You’ve already finished this day in another tab, so it doesn’t count again."
     </p>
-  }
-  if game.is_lost {
-    <p class="lost-notice" role="alert">
-      "This browser wouldn’t save the day, so it couldn’t be kept in your almanac."
-    </p>
-  } else if game.is_dealt and not game.is_repeat and saved.bests_have_failed {
-    <p class="lost-notice" role="alert">"This browser wouldn’t save your best."</p>
-  } else if game.is_at_risk {
-    <p class="lost-notice" role="alert">
-      "This browser couldn’t write to its disk, so the day and its best may not last."
-    </p>
+    :counted(_, some(trouble)) => <p class="lost-notice" role="alert">{warning(trouble)}</p>
+    :counted(_, none) => {}
   }
 }
 
