@@ -9,9 +9,11 @@ import ./almanac/almanac_view { Almanac }
 import ./almanac/archive
 import ./bests
 import ./dealer { Dealer, RandomDealer }
+import ./frames { each_frame }
 import ./game
 import ./needle
 import ./paused
+import ./questions
 import ./report/report { Report }
 import ./rules/entry { Entry }
 import ./rules/paused_day { PausedDay }
@@ -87,8 +89,9 @@ claim before paused.keep(day) {
 // Only a pause keeps a day. It goes only when it's over, or after a yes.
 claim never uses paused.keep except [game.pause]
 claim never uses paused.finish except [game.end_day]
-claim never uses paused.drop except [game.ask_to_start, game.ask_to_give_up]
+claim never uses paused.drop except [questions.ask_to_start, questions.ask_to_give_up]
 claim before paused.drop(_) { dialog.confirm returned true }
+claim never uses game.start except [questions.ask_to_start]
 
 with Dealer = RandomDealer {}
 
@@ -108,6 +111,20 @@ fn press(event: KeyEvent) {
   match shortcut {
     :pause => if game.phase == :paused { game.resume() } else { game.pause() }
     :sound => sound.toggle()
+  }
+}
+
+// The day moves only when a frame is drawn, so no animal goes by unseen.
+task run_clock {
+  run while game.phase is :playing | :dusk
+
+  await each_frame(frame => game.play_frame(frame.whole_ms()))
+}
+
+task pause_when_hidden {
+  loop {
+    await Window.wait_for(["visibilitychange"])
+    if not Window.is_visible() { game.pause() }
   }
 }
 
@@ -178,7 +195,7 @@ view Paused() {
     <h2>"Rain stopped play"</h2>
     <p>"The animals will wait where they are."</p>
     <footer>
-      <button on.click={game.ask_to_give_up()}>"Give up this day"</button>
+      <button on.click={questions.ask_to_give_up()}>"Give up this day"</button>
       <button class="primary" autofocus on.click={game.resume()}>"Carry on"</button>
     </footer>
   </dialog.Dialog>

@@ -62,6 +62,15 @@ pub view Stage() {
 }
 
 view NeedleSlider() {
+  // The needle takes the focus when a day first runs. For one that's picked up, that's after its
+  // pause, which can't give the focus back to the welcome.
+  task take_focus {
+    run while game.round is not none
+
+    await until game.phase == :playing
+    Window.focus("needle")
+  }
+
   <div class="needle">
     <input
       id="needle"

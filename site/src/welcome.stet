@@ -3,7 +3,9 @@ import storage
 import ./almanac/almanac
 import ./bests { best_in }
 import ./game
+import ./link
 import ./paused
+import ./questions
 import ./rules/storm { Rain }
 import ./saved
 import ./wording { link_notice, paused_at, tenths }
@@ -27,7 +29,7 @@ pub view Welcome() {
       }
     </div>
     <p class="outlook muted">
-      if game.invited_seed is some(seed) {
+      if link.seed_in(game.rain) is some(seed) {
         "You’ve been sent storm no. {seed}. " <span>{link_notice}</span>
       } else {
         {outlook(game.rain)}
@@ -38,7 +40,7 @@ pub view Welcome() {
     }
     <div class="row">
       <Offer/>
-      <button class="primary" autofocus on.click={game.ask_to_start()}>"Start the day"</button>
+      <button class="primary" autofocus on.click={questions.ask_to_start()}>"Start the day"</button>
       <button id="open-almanac" on.click={almanac.open()}>"Almanac"</button>
     </div>
     <small class="muted">"Move the mouse, drag, or hold ← →. A day takes 72 seconds."</small>

@@ -5,6 +5,7 @@ import widgets/toasts
 import ../almanac/almanac
 import ../game
 import ../invitation { Invitation }
+import ../questions
 import ../rules/ending { Ending, Trouble }
 import ../rules/review { Review }
 import ../rules/storm { Rain, Seed }
@@ -46,7 +47,7 @@ pub view Report(review: Review, rain: Rain, seed: Seed, edition: Edition) {
       </hgroup>
       <div class="row">
         if edition is :tonight(_) {
-          <button class="primary" on.click={game.ask_to_start()}>"Another day"</button>
+          <button class="primary" on.click={questions.ask_to_start()}>"Another day"</button>
           <button class="ghost" on.click={game.leave()}>"Change the rain"</button>
           <button id="open-almanac" class="ghost" on.click={almanac.open()}>"Almanac"</button>
         } else {
